@@ -1,0 +1,17 @@
+# Notes
+
+## Open questions
+- **Should a case that saves nothing be sent?** The spec gives each case to an eligible store, and
+  doesn't define "eligible". Here it means that the shelf has room for a whole case. So when supply
+  is plentiful, shelves are filled even past any possible demand. To keep a store out, the job sets
+  its shelf limit to 0.
+- **When do the allocated cases arrive?** They're taken to be on the shelf now, beside the current
+  stock. The delivery times are those of the delivery after them, which this stock has to last until.
+
+## Rules that must always hold
+1. No case is lost or invented: the allocated and leftover cases add up to the supply.
+2. No store is sent a case that would take it over its shelf limit.
+3. Each case goes to the store with room where it saves the most expected sales.
+4. No case is left over while some store has room for it.
+5. Probability beyond a buffer's end is reported, and still counts toward lost sales.
+6. Bad input is refused, and the job's arrays are then left as they were.
