@@ -58,3 +58,73 @@ pub fn Tails.at(self, level: Size) -> Tail {
   // The list only stops short of the limit if no larger demand is possible.
   @levels.get(level) else Tail {}
 }
+
+// One day's demand, with its tails worked out once for all the times that it's used.
+pub type Day { probabilities: List<F64>, tails: Tails }
+  claim 0 < @probabilities.size == @tails.limit
+
+pub fn Day.of_weights(weights: [F64]) -> Day {
+  require weights.size > 0
+
+  demand = Distribution.of_weights(weights)
+  Day { tails: demand.tails(), probabilities: demand.probabilities }
+}
+
+// The demand before a delivery that comes after n days with probability `delivery[n]`. The days are
+// independent, and start again from the first when they run out.
+pub fn Distribution.before_delivery(days: [Day], delivery: [F64], limit: Size) -> Distribution {
+  require days.size > 0
+
+  claim result.limit == limit
+
+  // This is Horner's rule, with convolution as the product:
+  // delivery[0] + days[0] * (delivery[1] + days[1] * (delivery[2] + …))
+  var demand = Distribution { limit, probabilities: [], overflow: Tail {} }
+  for wait in reverse 0..delivery.size {
+    demand.add_day(days[wait % days.size])
+    demand.add_chance_of_no_demand(delivery[wait])
+  }
+
+  demand
+}
+
+fn Distribution.add_chance_of_no_demand(edit self, probability: F64) {
+  if @limit == 0 {
+    @overflow.probability += probability
+  } else {
+    @probabilities.grow_to(1, 0.0)
+    @probabilities[0] += probability
+  }
+}
+
+fn Distribution.add_day(edit self, day: Day) {
+  // Demand that has already overflowed stays there, and all of this day's sales add to its loss.
+  @overflow.lost_sales += @overflow.probability * day.tails.at(0).lost_sales
+
+  // The rest overflows if this day's demand covers the gap to the limit.
+  for units in max(0, @limit - day.tails.limit)..@probabilities.size {
+    spill = day.tails.at(@limit - units)
+    @overflow.probability += @probabilities[units] * spill.probability
+    @overflow.lost_sales += @probabilities[units] * spill.lost_sales
+  }
+
+  @probabilities = convolve(@probabilities, day.probabilities, @limit)
+}
+
+// The first `limit` terms of a convolution, or all of them if there are fewer.
+simd fn convolve(dense: [F64], sparse: [F64], limit: Size) -> List<F64> {
+  claim result.size <= limit
+
+  if dense.is_empty() or sparse.is_empty() { return [] }
+
+  var sums = List.filled(min(limit, dense.size + sparse.size - 1), 0.0)
+  for shift, factor in sparse.first_items(sums.size) {
+    if factor == 0.0 { continue }  // Most of a lumpy histogram is empty.
+
+    terms = dense.first_items(sums.size - shift)
+    edit shifted = sums[shift..shift + terms.size]
+    for at, term in terms { shifted[at] += factor * term }
+  }
+
+  sums
+}
