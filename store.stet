@@ -1,0 +1,73 @@
+// What the planning job knows about one store, and the checks on it.
+
+import ./distribution { Day, Distribution, total }
+
+// One product at one store. Sales, stock and the shelf limit are all in single units.
+pub data Store {
+  // A histogram for each day, starting today, whose item n is the weight of selling n units. The
+  // weights may be counts of days or probabilities. The days repeat, so give one histogram if all
+  // days are alike, or seven for a week.
+  daily_sales: List<List<F64>>,
+  // Item n is the probability that the next delivery comes after exactly n days of sales.
+  delivery: List<F64>,
+  // The most that the shelf holds, including the current stock.
+  shelf_limit: u32,
+  // What's on the shelf now.
+  stock: u32,
+}
+
+// Why a store's input was refused. Days and units are positions in its lists, from 0.
+pub type Problem =
+  // There are no histograms.
+  | no_histograms
+  // A weight is negative, infinite or NaN.
+  | bad_weight(day: Size, units: Size)
+  // A histogram's weights add up to zero, or to more than a float can hold.
+  | bad_histogram_total(day: Size)
+  // A delivery probability is negative, infinite or NaN.
+  | bad_delivery_probability(days: Size)
+  // The delivery probabilities add up to this, which isn't within a millionth of 1.
+  | bad_delivery_total(total: F64)
+
+pub Problem is Shown {
+  fn text(self) -> Text {
+    match self {
+      :no_histograms => "daily_sales has no histograms"
+      :bad_weight(day, units) => "daily_sales[{day}][{units}] is negative or isn't finite"
+      :bad_histogram_total(day) => "daily_sales[{day}] has to add up to a finite number above 0"
+      :bad_delivery_probability(days) => "delivery[{days}] is negative or isn't finite"
+      :bad_delivery_total(sum) => "delivery adds up to {sum}, and not to 1"
+    }
+  }
+}
+
+// This leaves room for probabilities that were once 32-bit floats.
+const delivery_tolerance = 1e-6
+
+pub fn Store.validate(self) fails Problem {
+  if @daily_sales.is_empty() { fail :no_histograms }
+
+  for day, weights in @daily_sales {
+    if find_bad_weight(weights) is some(units) { fail :bad_weight(day, units) }
+    if not 0.0 < total(weights) < F64.infinity() { fail :bad_histogram_total(day) }
+  }
+
+  if find_bad_weight(@delivery) is some(days) { fail :bad_delivery_probability(days) }
+
+  // Scaling up a list that was cut short would hide the latest deliveries, which lose the most.
+  sum = total(@delivery)
+  if (sum - 1.0).abs() > delivery_tolerance { fail :bad_delivery_total(sum) }
+}
+
+fn find_bad_weight(weights: [F64]) -> Size? {
+  weights.find_where(weight => not 0.0 <= weight < F64.infinity())
+}
+
+// The demand before the next delivery, in a buffer with room for the demands below `limit`.
+pub fn Store.demand(self, limit: Size) -> Distribution fails Problem {
+  claim if succeeds { result.limit == limit }
+
+  @validate()
+  days = @daily_sales.map(weights => Day.of_weights(weights))
+  Distribution.before_delivery(days, Distribution.of_weights(@delivery).probabilities, limit)
+}

@@ -1,0 +1,49 @@
+const nan = 0.0 / 0.0
+
+fn store_with(daily_sales: List<List<F64>>, delivery: List<F64>) -> Store {
+  Store { daily_sales, delivery, shelf_limit: 10, stock: 0 }
+}
+
+fn refusal(store: Store) -> Problem? {
+  _ = store.demand(4) catch problem { return problem }
+  none
+}
+
+test "a bad weight is refused, with its place" {
+  bad = each(-1.0, -1e-300, nan, F64.infinity(), -F64.infinity())
+  expect store_with([[1.0], [5.0, 2.0, bad]], [1.0]).demand(4) fails :bad_weight(1, 2)
+  expect store_with([[1.0]], [1.0, bad]).demand(4) fails :bad_delivery_probability(1)
+}
+
+test "a store has to have some record of its sales" {
+  expect store_with([], [1.0]).demand(4) fails :no_histograms
+  expect store_with([[1.0], []], [1.0]).demand(4) fails :bad_histogram_total(1)
+  expect store_with([[0.0, 0.0]], [1.0]).demand(4) fails :bad_histogram_total(0)
+}
+
+test "weights can be on any scale at which they can be added" {
+  weight = each(5e-324, 1.0, 8e307)
+  expect store_with([[weight, weight]], [0.0, 1.0]).demand(4).probabilities == [0.5, 0.5]
+  expect store_with([[1e308, 1e308]], [1.0]).demand(4) fails :bad_histogram_total(0)
+}
+
+test "delivery probabilities have to add up to 1" {
+  expect refusal(store_with([[1.0]], [])) == :bad_delivery_total(0.0)
+  expect refusal(store_with([[1.0]], [0.5, 0.25])) == :bad_delivery_total(0.75)
+  sum = each(0.999998, 1.000002)
+  expect refusal(store_with([[1.0]], [sum])) == :bad_delivery_total(sum)
+}
+
+test "rounding in the delivery probabilities is scaled away" {
+  half = each(0.4999996, 0.5000004)
+  expect store_with([[0.0, 1.0]], [half, half]).demand(4).probabilities == [0.5, 0.5]
+}
+
+test "a problem's message names the field" {
+  expect "{Problem.no_histograms}" == "daily_sales has no histograms"
+  expect "{Problem.bad_weight(1, 2)}" == "daily_sales[1][2] is negative or isn't finite"
+  expect "{Problem.bad_histogram_total(3)}"
+    == "daily_sales[3] has to add up to a finite number above 0"
+  expect "{Problem.bad_delivery_probability(4)}" == "delivery[4] is negative or isn't finite"
+  expect "{Problem.bad_delivery_total(0.75)}" == "delivery adds up to 0.75, and not to 1"
+}
