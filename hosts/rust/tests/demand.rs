@@ -1,0 +1,40 @@
+use stet_restock::{demand_before_delivery, expected_lost_sales, stet, Problem, Store, Tail};
+
+/// Sells 4 units on one day in four, and has one or two days to wait.
+fn lumpy() -> Store {
+    Store {
+        daily_sales: vec![vec![3.0, 0.0, 0.0, 0.0, 1.0]],
+        delivery: vec![0.0, 0.5, 0.5],
+        shelf_limit: 12,
+        stock: 0,
+    }
+}
+
+#[test]
+fn probability_beyond_the_buffer_is_reported() {
+    let mut buffer = [f64::NAN; 5];
+    let tail = demand_before_delivery(&lumpy(), &mut buffer).unwrap();
+    assert_eq!(buffer, [0.65625, 0.0, 0.0, 0.0, 0.3125]);
+    assert_eq!(tail, Tail { probability: 0.03125, lost_sales: 0.09375 });
+
+    let tail = demand_before_delivery(&lumpy(), &mut []).unwrap();
+    assert_eq!(tail, Tail { probability: 1.0, lost_sales: 1.5 });
+}
+
+#[test]
+fn lost_sales_count_the_demand_beyond_the_buffer() {
+    let mut buffer = [f64::NAN; 3];
+    expected_lost_sales(&lumpy(), &mut buffer).unwrap();
+    assert_eq!(buffer, [1.5, 1.15625, 0.8125]);
+}
+
+#[test]
+fn a_refusal_says_why_and_leaves_the_buffer_alone() {
+    let mut store = lumpy();
+    store.daily_sales[0][2] = f64::NAN;
+    let mut buffer = [7.0; 3];
+    let error = expected_lost_sales(&store, &mut buffer).unwrap_err();
+    assert_eq!(error.to_string(), "daily_sales[0][2] is negative or isn't finite");
+    assert!(matches!(error, stet::Error::Failed(Problem::BadWeight { day: 0, units: 2 })));
+    assert_eq!(buffer, [7.0; 3]);
+}
