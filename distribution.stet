@@ -128,3 +128,14 @@ simd fn convolve(dense: [F64], sparse: [F64], limit: Size) -> List<F64> {
 
   sums
 }
+
+// The expected sales that are saved by raising the stock from `low` to `high`. Each extra unit
+// sells if demand reaches it. Subtracting one loss from another would round less steadily, and
+// could make a later case look better than an earlier one.
+pub fn Tails.saved_between(self, low: Size, high: Size) -> F64 {
+  require low <= high <= @limit
+
+  var saved = 0.0
+  for level in low + 1..min(high + 1, @levels.size) { saved += @levels[level].probability }
+  saved
+}

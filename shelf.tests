@@ -1,0 +1,29 @@
+// Demand is 0, 4 or 8 units, with probabilities of 1/4, 1/2 and 1/4.
+fn shelf(stock: u32, shelf_limit: u32, case_size: CaseSize) -> Shelf {
+  daily_sales: List<List<F64>> = [[1.0, 0.0, 0.0, 0.0, 1.0]]
+  Shelf.of(Store { daily_sales, delivery: [0.0, 0.0, 1.0], shelf_limit, stock }, case_size)
+}
+
+test "only whole cases fit" {
+  expect shelf(1, 6, 3).room == 1
+  expect shelf(1, 7, 3).room == 2
+  expect shelf(7, 7, 3).room == 0
+  expect shelf(9, 7, 1).room == 0
+}
+
+test "a case saves the chance that each of its units sells" {
+  expect shelf(0, 99, 3).offer() == Offer { room: 33, savings: [2.25, 1.25, 0.5] }
+  expect shelf(2, 5, 3).offer() == Offer { room: 1, savings: [1.75] }
+}
+
+test "demand beyond the shelf limit is in the outlook" {
+  expect shelf(1, 4, 3).outlook(1)
+    == Outlook { lost_sales_before: 3.25, lost_sales_after: 1.0, shortage_probability: 0.25 }
+}
+
+test "the largest numbers need no more room than the demand does" {
+  most = u32.max_value()
+  expect shelf(0, most, most).offer() == Offer { room: 1, savings: [4.0] }
+  expect shelf(0, most, 1).offer().savings.size == 8
+  expect shelf(most, most, 1).outlook(0).lost_sales_before == 0.0
+}
