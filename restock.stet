@@ -1,8 +1,10 @@
-// Works out each store's demand before its next delivery, and the sales that it would lose at each
-// stock level.
+// Works out each store's demand before its next delivery, and divides scarce cases among the stores
+// by the sales that each case is expected to save.
 
 import math
+import ./auction
 import ./distribution { Tail }
+import ./shelf { CaseSize, Outlook, Shelf }
 import ./store { Problem, Store }
 
 // Sets `probabilities[n]` to the probability that demand before the next delivery is exactly n
@@ -37,4 +39,69 @@ export fn expected_lost_sales(store: Store, edit lost_sales: [F64]) -> Tail fail
   for level in 0..lost_sales.size { lost_sales[level] = tails.at(level).lost_sales }
 
   demand.overflow
+}
+
+// What came of an allocation.
+pub data Plan {
+  // The cases that no shelf had room for.
+  leftover: u32,
+  // What each store can expect, in the order of the stores.
+  outlooks: List<Outlook>,
+}
+
+// The first store whose input was refused, by its position from 0.
+pub data BadStore { store: Size, problem: Problem }
+
+BadStore is Shown {
+  fn text(self) -> Text { "store {@store}: {@problem}" }
+}
+
+// Whether a store's shelf can hold its stock and this many cases.
+spec fn fits(store: Store, cases: Int, case_size: Int) -> Bool {
+  store.stock + cases * case_size <= store.shelf_limit
+}
+
+// Divides `supply` cases of `case_size` units among the stores, and sets `cases[n]` to the number
+// for `stores[n]`. Each goes to the store with room where it saves the most expected sales.
+export fn allocate(stores: [Store], supply: u32, case_size: CaseSize, edit cases: [u32]) -> Plan
+    fails BadStore {
+  require cases.size == stores.size, "cases needs one item for each store"
+
+  claim if fails { cases == old cases }
+  claim if succeeds { result.outlooks.size == stores.size }
+
+  // **No case is lost or invented.**
+  claim if succeeds { cases.sum() + result.leftover == supply }
+
+  // **No shelf is overfilled.** One that already was gets nothing.
+  claim if succeeds {
+    every n in 0..stores.size { cases[n] == 0 or fits(stores[n], cases[n], case_size) }
+  }
+
+  // **Nothing is held back** while a shelf has room for it.
+  claim if succeeds and result.leftover > 0 {
+    every n in 0..stores.size { not fits(stores[n], cases[n] + 1, case_size) }
+  }
+
+  // **Best use.** No case would have saved more at a store that still has room.
+  claim if succeeds {
+    every from in 0..stores.size {
+      every to in 0..stores.size {
+        every case in 0..Int(cases[from]) {
+          if fits(stores[to], cases[to] + 1, case_size) {
+            Shelf.of(stores[from], case_size).offer().saving(case)
+              >= Shelf.of(stores[to], case_size).offer().saving(cases[to])
+          }
+        }
+      }
+    }
+  }
+
+  var shelves = List<Shelf>()
+  for n, store in stores {
+    shelves.push(Shelf.of(store, case_size) catch problem { fail BadStore { store: n, problem } })
+  }
+
+  leftover = auction.divide(shelves.map(shelf => shelf.offer()), supply, edit cases)
+  Plan { leftover, outlooks: List.filled_by(shelves.size, n => shelves[n].outlook(cases[n])) }
 }

@@ -68,3 +68,79 @@ test "buffers of any size agree with the model" (sample: Sample, size: Small) {
     expect model.is_close(lost_sales[level], model.lost_sales(all, level))
   }
 }
+
+fn allocated(stores: [Store], supply: u32, case_size: CaseSize) -> (List<u32>, u32) {
+  var cases = List.filled(stores.size, u32(99))
+  plan = allocate(stores, supply, case_size, edit cases)
+  (cases, plan.leftover)
+}
+
+test "of two stores with the same average, the one that would sell the case gets it" {
+  steady = Store { ..lumpy(), daily_sales: [[0.0, 1.0]] }
+  expect allocated([lumpy(), steady], 1, 2) == ([0, 1], 0)
+
+  // With 2 in stock, the steady store can't run out.
+  expect allocated([Store { ..steady, stock: 2 }, lumpy(stock: 2)], 1, 2) == ([0, 1], 0)
+}
+
+test "a store whose delivery may be late comes first" {
+  late = Store { ..lumpy(), delivery: [0.0, 0.5, 0.25, 0.25] }
+  expect allocated([lumpy(), late], 1, 4) == ([0, 1], 0)
+}
+
+test "what doesn't fit is left over" {
+  stores = [lumpy(stock: 1), lumpy(stock: 20), lumpy(shelf_limit: 3)]
+  expect allocated(stores, u32.max_value(), 4) == ([2, 0, 0], u32.max_value() - 2)
+  expect allocated([], 3, 4) == ([], 3)
+}
+
+test "cases that save nothing go last, and are spread evenly" {
+  closed = Store { ..lumpy(), daily_sales: [[1.0]] }
+  expect allocated([closed, closed, lumpy()], 2, 4) == ([0, 0, 2], 0)
+  expect allocated([closed, closed, lumpy()], 5, 4) == ([2, 1, 2], 0)
+}
+
+test "a bad store is named, even if it has no room, and nothing is allocated" {
+  var cases: List<u32> = [7, 7]
+  stores = [lumpy(), Store { ..lumpy(shelf_limit: 0), daily_sales: [] }]
+  expect allocate(stores, 3, 4, edit cases) fails BadStore { store: 1, problem: :no_histograms }
+  expect cases == [7, 7]
+}
+
+type Samples = List<Sample> where it.size <= 4
+type SmallCase = u32 where 1 <= it <= 4
+
+// Tries every way to place up to `supply` cases, and returns the least that's lost.
+fn least_loss(samples: [Sample], supply: Int, case_size: Int) -> F64 {
+  sample = samples.first() else return 0.0
+  all = model.outcomes(sample.histograms, sample.delivery)
+  var least = F64.infinity()
+  for cases in 0..=supply {
+    stock = sample.stock + cases * case_size
+    if cases > 0 and stock > sample.shelf_limit { break }
+    loss = model.lost_sales(all, stock) + least_loss(samples[1..], supply - cases, case_size)
+    if loss < least { least = loss }
+  }
+
+  least
+}
+
+test "no other allocation loses fewer sales, and the outlooks are the model's" (
+  samples: Samples,
+  supply: Small,
+  case_size: SmallCase,
+) {
+  var cases = List.filled(samples.size, u32(99)), loss = 0.0
+  plan = allocate(samples.map(sample => sample.store()), supply, case_size, edit cases)
+  for n, sample in samples {
+    all = model.outcomes(sample.histograms, sample.delivery)
+    stock = Int(sample.stock + cases[n] * case_size)
+    outlook = plan.outlooks[n]
+    expect model.is_close(outlook.lost_sales_before, model.lost_sales(all, sample.stock))
+    expect model.is_close(outlook.lost_sales_after, model.lost_sales(all, stock))
+    expect model.is_close(outlook.shortage_probability, model.chance(all, units => units > stock))
+    loss += model.lost_sales(all, stock)
+  }
+
+  expect model.is_close(loss, least_loss(samples, supply, case_size))
+}
