@@ -4,3 +4,4 @@ set -eu
 
 stet build --lib rust restock.stet -o dist/rust
 cargo test --offline --quiet --manifest-path hosts/rust/Cargo.toml
+cargo run --offline --quiet --manifest-path hosts/rust/Cargo.toml | diff hosts/rust/expected.txt -

@@ -1,0 +1,55 @@
+use stet_restock::{allocate, stet, BadStore, Outlook, Problem, Store};
+
+/// Demand is 0, 4 or 8 units, with probabilities of 1/4, 1/2 and 1/4.
+fn store(stock: u32, shelf_limit: u32) -> Store {
+    Store {
+        daily_sales: vec![vec![1.0, 0.0, 0.0, 0.0, 1.0]],
+        delivery: vec![0.0, 0.0, 1.0],
+        shelf_limit,
+        stock,
+    }
+}
+
+#[test]
+fn the_emptier_store_comes_first() {
+    let mut cases = [99; 2];
+    let plan = allocate(&[store(4, 12), store(0, 12)], 1, 4, &mut cases).unwrap();
+    assert_eq!((cases, plan.leftover), ([0, 1], 0));
+    assert_eq!(
+        plan.outlooks[1],
+        Outlook { lost_sales_before: 4.0, lost_sales_after: 1.0, shortage_probability: 0.25 }
+    );
+}
+
+#[test]
+fn the_largest_numbers_do_not_overflow() {
+    let most = u32::MAX;
+    let mut cases = [99; 3];
+    let stores = [store(0, most), store(1, most), store(most, 0)];
+    let plan = allocate(&stores, most, most, &mut cases).unwrap();
+    assert_eq!((cases, plan.leftover), ([1, 0, 0], most - 1));
+}
+
+#[test]
+fn a_bad_store_is_named_and_nothing_is_allocated() {
+    let mut cases = [99; 2];
+    let stores = [store(0, 12), Store { delivery: vec![0.5, 0.25], ..store(0, 12) }];
+    let error = allocate(&stores, 3, 4, &mut cases).unwrap_err();
+    assert_eq!(error.to_string(), "store 1: delivery adds up to 0.75, and not to 1");
+    assert!(matches!(
+        error,
+        stet::Error::Failed(BadStore { store: 1, problem: Problem::BadDeliveryTotal { .. } })
+    ));
+    assert_eq!(cases, [99; 2]);
+}
+
+#[test]
+fn an_empty_case_or_an_array_of_the_wrong_length_is_rejected() {
+    for (case_size, length) in [(0, 1), (4, 0), (4, 2)] {
+        let mut cases = vec![99; length];
+        let result = allocate(&[store(0, 12)], 3, case_size, &mut cases);
+        let Err(stet::Error::Call(error)) = result else { panic!("not rejected: {result:?}") };
+        assert_eq!(error.kind, stet::ErrorKind::InvalidArgument);
+        assert_eq!(cases, vec![99; length]);
+    }
+}
