@@ -3,5 +3,5 @@
 set -eu
 
 stet build --lib rust restock.stet -o dist/rust
-cargo test --offline --quiet --manifest-path hosts/rust/Cargo.toml
-cargo run --offline --quiet --manifest-path hosts/rust/Cargo.toml | diff hosts/rust/expected.txt -
+cargo test --offline --quiet --release --manifest-path hosts/rust/Cargo.toml
+cargo run --offline --quiet --release --manifest-path hosts/rust/Cargo.toml | diff hosts/rust/expected.txt -

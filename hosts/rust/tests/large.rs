@@ -1,0 +1,82 @@
+//! Inputs of a whole chain's size and beyond. Pass --nocapture to see how long they take.
+use std::time::Instant;
+use stet_restock::{allocate, demand_before_delivery, expected_lost_sales, Store};
+
+const CASE_SIZE: u32 = 6;
+
+/// Stores with a week of lumpy histograms, whose deliveries take from 2 to 28 days.
+fn chain(stores: usize, bins: u32, shelf_limit: u32) -> Vec<Store> {
+    let mut state = 1u64;
+    let mut below = |n: u32| {
+        state = state.wrapping_mul(6364136223846793005).wrapping_add(1442695040888963407);
+        (state >> 33) as u32 % n
+    };
+    (0..stores)
+        .map(|_| {
+            let mut daily_sales = vec![vec![0.0; bins as usize]; 7];
+            for histogram in &mut daily_sales {
+                for _ in 0..52 {
+                    histogram[if below(4) == 0 { below(bins) as usize } else { 0 }] += 1.0;
+                }
+            }
+            let mut delivery = vec![0.0; 29];
+            for _ in 0..8 {
+                delivery[2 + below(27) as usize] += 0.125;
+            }
+            Store { daily_sales, delivery, shelf_limit, stock: below(20) }
+        })
+        .collect()
+}
+
+/// Allocates a supply that's too small to fill the shelves, and checks the rules on the answer.
+fn check_allocation(stores: &[Store], supply: u32) {
+    let mut cases = vec![0; stores.len()];
+    let start = Instant::now();
+    let plan = allocate(stores, supply, CASE_SIZE, &mut cases).unwrap();
+    println!("{supply} cases among {} stores: {:.0?}", stores.len(), start.elapsed());
+    assert_eq!((cases.iter().sum::<u32>(), plan.leftover), (supply, 0));
+
+    let (mut worst_given, mut best_refused) = (f64::INFINITY, 0.0f64);
+    for (store, &cases) in stores.iter().zip(&cases) {
+        let (level, step) = ((store.stock + cases * CASE_SIZE) as usize, CASE_SIZE as usize);
+        assert!(level <= store.shelf_limit as usize);
+
+        let mut lost = vec![0.0; level + step + 1];
+        expected_lost_sales(store, &mut lost).unwrap();
+        if cases > 0 {
+            worst_given = worst_given.min(lost[level - step] - lost[level]);
+        }
+        if level + step <= store.shelf_limit as usize {
+            best_refused = best_refused.max(lost[level] - lost[level + step]);
+        }
+    }
+    assert!(worst_given >= best_refused - 1e-9, "{worst_given} < {best_refused}");
+}
+
+#[test]
+fn a_large_chain() {
+    check_allocation(&chain(20_000, 25, 120), 100_000);
+}
+
+#[test]
+fn fast_sellers_with_no_shelf_limit() {
+    check_allocation(&chain(200, 1_000, u32::MAX), 1_000_000);
+}
+
+#[test]
+fn years_of_days_lose_no_probability() {
+    // Demand is binomial, with a mean of 1,000, so about half of it is beyond the buffer.
+    let mut delivery = vec![0.0; 10_001];
+    delivery[10_000] = 1.0;
+    let store = Store { daily_sales: vec![vec![9.0, 1.0]], delivery, shelf_limit: 0, stock: 0 };
+
+    let mut buffer = vec![0.0; 1_000];
+    let start = Instant::now();
+    let tail = demand_before_delivery(&store, &mut buffer).unwrap();
+    println!("10000 days: {:.0?}", start.elapsed());
+
+    let within: f64 = buffer.iter().enumerate().map(|(units, p)| units as f64 * p).sum();
+    let mean = within + 1_000.0 * tail.probability + tail.lost_sales;
+    assert!((buffer.iter().sum::<f64>() + tail.probability - 1.0).abs() < 1e-11);
+    assert!((mean - 1_000.0).abs() < 1e-8, "{mean}");
+}
