@@ -35,11 +35,11 @@ pub fn divide(offers: [Offer], supply: u32, edit cases: [u32]) -> u32 {
     every store in 0..offers.size { cases[store] == offers[store].room }
   }
 
-  // No store's last case would have saved more at a store that still has room.
+  // No case would have saved more at a store that still has room.
   claim every from in 0..offers.size {
     every to in 0..offers.size {
-      if cases[from] > 0 and cases[to] < offers[to].room {
-        offers[from].saving(cases[from] - 1) >= offers[to].saving(cases[to])
+      every case in 0..Int(cases[from]) {
+        if cases[to] < offers[to].room { offers[from].saving(case) >= offers[to].saving(cases[to]) }
       }
     }
   }
@@ -48,17 +48,67 @@ pub fn divide(offers: [Offer], supply: u32, edit cases: [u32]) -> u32 {
   var bids = Heap<Bid>()
   cases.fill(0)
   for store, offer in offers {
+    invariant is_heap(bids.items(), outbids)
+    invariant every entry in bids.items() {
+      entry.store < store and is_current(entry, offers, cases)
+    }
+
+    invariant every other in 0..store {
+      bids_from(bids.items(), other) == if offers[other].room > 0 { 1 } else { 0 }
+    }
+
     if offer.room > 0 { bids.push(bid(offers, store, 0), outbids) }
   }
 
   var left = supply
+  spec var last_saving = F64.infinity()
   while left > 0 {
+    invariant cases.sum() + left == supply
+    invariant is_heap(bids.items(), outbids)
+    invariant every store in 0..offers.size { cases[store] <= offers[store].room }
+    invariant every entry in bids.items() { is_current(entry, offers, cases) }
+    invariant every store in 0..offers.size {
+      bids_from(bids.items(), store) == if cases[store] < offers[store].room { 1 } else { 0 }
+    }
+
+    // The last case's saving divides the cases that were given from those that weren't.
+    invariant every entry in bids.items() { entry.saving <= last_saving }
+    invariant every store in 0..offers.size {
+      every case in 0..Int(cases[store]) { offers[store].saving(case) >= last_saving }
+    }
+
+    spec before = bids.items()
     best = bids.pop(outbids) else break
+    spec last_saving = best.saving
     store = best.store
+    prove every other in 0..offers.size {
+      bids_from(bids.items(), other) == bids_from(before, other) - Int(other == store)
+    }
+
+    prove is_current(best, offers, cases)
+    prove bids_from(bids.items(), store) == 0
+    prove every entry in bids.items() { entry.store != store and is_current(entry, offers, cases) }
+
     cases[store] += 1
     left -= 1
-    if cases[store] < offers[store].room { bids.push(bid(offers, store, cases[store]), outbids) }
+    prove every entry in bids.items() { is_current(entry, offers, cases) }
+    spec rest = bids.items()
+    if cases[store] < offers[store].room {
+      bids.push(bid(offers, store, cases[store]), outbids)
+      prove every other in 0..offers.size {
+        bids_from(bids.items(), other) == bids_from(rest, other) + Int(other == store)
+      }
+    }
   }
 
   left
+}
+
+spec fn bids_from(bids: [Bid], store: Int) -> Int { bids.count(entry => entry.store == store) }
+
+// Whether a bid is for the next case of a store that has room.
+spec fn is_current(entry: Bid, offers: [Offer], cases: [u32]) -> Bool {
+  entry.store < offers.size == cases.size
+    and entry.given == cases[entry.store] < offers[entry.store].room
+    and entry.saving == offers[entry.store].saving(entry.given)
 }

@@ -4,7 +4,7 @@
 import math
 import ./auction
 import ./distribution { Tail }
-import ./shelf { CaseSize, Outlook, Shelf }
+import ./shelf { CaseSize, Outlook, Shelf, fits }
 import ./store { Problem, Store }
 
 // Sets `probabilities[n]` to the probability that demand before the next delivery is exactly n
@@ -56,11 +56,6 @@ BadStore is Shown {
   fn text(self) -> Text { "store {@store}: {@problem}" }
 }
 
-// Whether a store's shelf can hold its stock and this many cases.
-spec fn fits(store: Store, cases: Int, case_size: Int) -> Bool {
-  store.stock + cases * case_size <= store.shelf_limit
-}
-
 // Divides `supply` cases of `case_size` units among the stores, and sets `cases[n]` to the number
 // for `stores[n]`. Each goes to the store with room where it saves the most expected sales.
 export fn allocate(stores: [Store], supply: u32, case_size: CaseSize, edit cases: [u32]) -> Plan
@@ -88,9 +83,10 @@ export fn allocate(stores: [Store], supply: u32, case_size: CaseSize, edit cases
     every from in 0..stores.size {
       every to in 0..stores.size {
         every case in 0..Int(cases[from]) {
-          if fits(stores[to], cases[to] + 1, case_size) {
-            Shelf.of(stores[from], case_size).offer().saving(case)
-              >= Shelf.of(stores[to], case_size).offer().saving(cases[to])
+          if fits(stores[to], cases[to] + 1, case_size)
+              and Shelf.of(stores[from], case_size).offer() returns winner
+              and Shelf.of(stores[to], case_size).offer() returns loser {
+            winner.saving(case) >= loser.saving(cases[to])
           }
         }
       }
@@ -99,6 +95,16 @@ export fn allocate(stores: [Store], supply: u32, case_size: CaseSize, edit cases
 
   var shelves = List<Shelf>()
   for n, store in stores {
+    invariant shelves.size == n
+    invariant every at in 0..n {
+      shelves[at].room == 0 or fits(stores[at], shelves[at].room, case_size)
+    }
+
+    invariant every at in 0..n { not fits(stores[at], shelves[at].room + 1, case_size) }
+    invariant every at in 0..n {
+      Shelf.of(stores[at], case_size) returns made and identical(made, shelves[at])
+    }
+
     shelves.push(Shelf.of(store, case_size) catch problem { fail BadStore { store: n, problem } })
   }
 

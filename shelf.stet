@@ -26,7 +26,15 @@ pub type Shelf {
 }
   claim Int(@stock) + Int(@room) * Int(@case_size) < @tails.limit
 
+// Whether a store's shelf can hold its stock and this many cases.
+pub spec fn fits(store: Store, cases: Int, case_size: Int) -> Bool {
+  store.stock + cases * case_size <= store.shelf_limit
+}
+
 pub fn Shelf.of(store: Store, case_size: CaseSize) -> Shelf fails Problem {
+  claim if succeeds { result.room == 0 or fits(store, result.room, case_size) }
+  claim if succeeds { not fits(store, result.room + 1, case_size) }
+
   room = if store.stock < store.shelf_limit {
     (store.shelf_limit - store.stock) / case_size
   } else {
