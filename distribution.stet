@@ -23,15 +23,9 @@ pub type Distribution {
 
 // Scales a histogram so that it adds up to 1. No weight may be negative.
 pub fn Distribution.of_weights(weights: [F64]) -> Distribution {
-  whole = total(weights)
+  whole = weights.sum()
   probabilities = weights.map(weight => weight / whole)
   Distribution { limit: probabilities.size, probabilities, overflow: Tail {} }
-}
-
-pub fn total(weights: [F64]) -> F64 {
-  var sum = 0.0
-  for weight in weights { sum += weight }
-  sum
 }
 
 // A distribution's tail at each level from 0 to its limit, inclusive.

@@ -5,11 +5,12 @@ import math
 import ./auction
 import ./distribution { Tail }
 import ./shelf { CaseSize, Outlook, Shelf, fits }
-import ./store { Problem, Store }
+import ./store { Problem, Store, is_usable }
 
 // Sets `probabilities[n]` to the probability that demand before the next delivery is exactly n
 // units. Returns the tail at `probabilities.size`, which is all that the buffer has no room for.
 export fn demand_before_delivery(store: Store, edit probabilities: [F64]) -> Tail fails Problem {
+  claim succeeds == is_usable(store)
   claim if fails { identical(probabilities, old probabilities) }
 
   // **Nothing is discarded.**
@@ -27,6 +28,7 @@ export fn demand_before_delivery(store: Store, edit probabilities: [F64]) -> Tai
 // Sets `lost_sales[n]` to the sales that the store expects to lose before the next delivery if it
 // has n units. Demand beyond the buffer's end is counted in full, and its tail is returned.
 export fn expected_lost_sales(store: Store, edit lost_sales: [F64]) -> Tail fails Problem {
+  claim succeeds == is_usable(store)
   claim if fails { identical(lost_sales, old lost_sales) }
 
   // More stock never loses more sales.
@@ -62,6 +64,7 @@ export fn allocate(stores: [Store], supply: u32, case_size: CaseSize, edit cases
     fails BadStore {
   require cases.size == stores.size, "cases needs one item for each store"
 
+  claim succeeds == every store in stores { is_usable(store) }
   claim if fails { cases == old cases }
   claim if succeeds { result.outlooks.size == stores.size }
 

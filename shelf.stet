@@ -2,7 +2,7 @@
 
 import ./auction { Offer, Saving }
 import ./distribution { Tails }
-import ./store { Problem, Store }
+import ./store { Problem, Store, is_usable }
 
 // The units in a case.
 pub type CaseSize = u32 where it >= 1
@@ -32,6 +32,7 @@ pub spec fn fits(store: Store, cases: Int, case_size: Int) -> Bool {
 }
 
 pub fn Shelf.of(store: Store, case_size: CaseSize) -> Shelf fails Problem {
+  claim succeeds == is_usable(store)
   claim if succeeds { result.room == 0 or fits(store, result.room, case_size) }
   claim if succeeds { not fits(store, result.room + 1, case_size) }
 
@@ -62,6 +63,7 @@ pub fn Shelf.offer(self) -> Offer {
     savings.push(saving)
   }
 
+  // allow(slow-guard): one pass over the savings costs less than working them out did.
   Offer { room: @room, savings }
 }
 

@@ -1,6 +1,6 @@
 // What the planning job knows about one store, and the checks on it.
 
-import ./distribution { Day, Distribution, total }
+import ./distribution { Day, Distribution }
 
 // One product at one store. Sales, stock and the shelf limit are all in single units.
 pub data Store {
@@ -44,19 +44,36 @@ pub Problem is Shown {
 // This leaves room for probabilities that were once 32-bit floats.
 const delivery_tolerance = 1e-6
 
-pub fn Store.validate(self) fails Problem {
+pub spec fn is_usable(store: Store) -> Bool {
+  store.daily_sales.size > 0
+    and (every weights in store.daily_sales { is_histogram(weights) })
+    and (every probability in store.delivery { is_weight(probability) })
+    and (store.delivery.sum() - 1.0).abs() <= 1e-6
+}
+
+spec fn is_histogram(weights: [F64]) -> Bool {
+  (every weight in weights { is_weight(weight) })
+    and is_weight(weights.sum())
+    and weights.sum() > 0.0
+}
+
+spec fn is_weight(weight: F64) -> Bool { weight.is_finite() and weight >= 0.0 }
+
+fn Store.validate(self) fails Problem {
+  claim succeeds == is_usable(self)
+
   if @daily_sales.is_empty() { fail :no_histograms }
 
   for day, weights in @daily_sales {
     if find_bad_weight(weights) is some(units) { fail :bad_weight(day, units) }
-    if not 0.0 < total(weights) < F64.infinity() { fail :bad_histogram_total(day) }
+    if not 0.0 < weights.sum() < F64.infinity() { fail :bad_histogram_total(day) }
   }
 
   if find_bad_weight(@delivery) is some(days) { fail :bad_delivery_probability(days) }
 
   // Scaling up a list that was cut short would hide the latest deliveries, which lose the most.
-  sum = total(@delivery)
-  if (sum - 1.0).abs() > delivery_tolerance { fail :bad_delivery_total(sum) }
+  sum = @delivery.sum()
+  if not (sum - 1.0).abs() <= delivery_tolerance { fail :bad_delivery_total(sum) }
 }
 
 fn find_bad_weight(weights: [F64]) -> Size? {
@@ -65,6 +82,7 @@ fn find_bad_weight(weights: [F64]) -> Size? {
 
 // The demand before the next delivery, in a buffer with room for the demands below `limit`.
 pub fn Store.demand(self, limit: Size) -> Distribution fails Problem {
+  claim succeeds == is_usable(self)
   claim if succeeds { result.limit == limit }
 
   @validate()
