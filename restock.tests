@@ -144,3 +144,29 @@ test "no other allocation loses fewer sales, and the outlooks are the model's" (
 
   expect model.is_close(loss, least_loss(samples, supply, case_size))
 }
+
+// Powers of two, from the smallest float up to about 1e301.
+type Exponent = Int where -1074 <= it <= 1000
+type Exponents = List<Exponent> where 1 <= it.size <= 12
+
+test "weights of wildly different sizes keep the rules" (
+  sales: Exponents,
+  waits: Exponents,
+  stock: Small,
+  case_size: SmallCase,
+) {
+  weights = waits.map(exponent => F64(2).pow(F64(exponent)))
+  wild = Store {
+    daily_sales: [sales.map(exponent => F64(2).pow(F64(exponent)))],
+    delivery: weights.map(weight => weight / weights.sum()),
+    shelf_limit: 200,
+    stock,
+  }
+
+  var probabilities = List.filled(stock, 7.0)
+  tail = demand_before_delivery(wild, edit probabilities)
+  expect model.is_close(probabilities.sum() + tail.probability, 1.0)
+
+  // Savings that rounding had put out of order would panic here.
+  expect allocated([wild, wild], 40, case_size) == ([20, 20], 0)
+}
