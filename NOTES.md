@@ -15,3 +15,16 @@
 4. No case is left over while some store has room for it.
 5. Probability beyond a buffer's end is reported, and still counts toward lost sales.
 6. Bad input is refused, and the job's arrays are then left as they were.
+
+## Other rules
+- Days are independent of each other and of the delivery time. Demand that finds an empty shelf is
+  lost, and doesn't wait for the delivery. Every store's sales are worth the same.
+- A store is unusable if it has no histogram, if a weight or a probability is negative, infinite or
+  NaN, if a histogram doesn't add up to a finite number above 0, or if its delivery probabilities
+  aren't within a millionth of adding up to 1. A smaller difference is scaled away.
+- One unusable store fails the whole allocation, even if it has no room.
+- A case size of 0, or an allocation array of the wrong length, is rejected as `InvalidArgument`.
+- A store that's already over its shelf limit is accepted, and gets nothing.
+- When savings are exactly equal, the store that has been given fewer cases wins, and then the earlier
+  one. Savings that differ only by rounding aren't a tie.
+- Results aren't clamped, so rounding can leave a certain event's probability just off 1, either way.
