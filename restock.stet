@@ -5,12 +5,13 @@ import math
 import ./auction
 import ./distribution { Tail }
 import ./shelf { CaseSize, Outlook, Shelf, fits }
-import ./store { Problem, Store, is_usable }
+import ./store { Problem, Store, is_first_problem, is_usable }
 
 // Sets `probabilities[n]` to the probability that demand before the next delivery is exactly n
 // units. Returns the tail at `probabilities.size`, which is all that the buffer has no room for.
 export fn demand_before_delivery(store: Store, edit probabilities: [F64]) -> Tail fails Problem {
   claim succeeds == is_usable(store)
+  claim if fails problem { is_first_problem(store, problem) }
   claim if fails { identical(probabilities, old probabilities) }
 
   // **Nothing is discarded.**
@@ -29,6 +30,7 @@ export fn demand_before_delivery(store: Store, edit probabilities: [F64]) -> Tai
 // has n units. Demand beyond the buffer's end is counted in full, and its tail is returned.
 export fn expected_lost_sales(store: Store, edit lost_sales: [F64]) -> Tail fails Problem {
   claim succeeds == is_usable(store)
+  claim if fails problem { is_first_problem(store, problem) }
   claim if fails { identical(lost_sales, old lost_sales) }
 
   // More stock never loses more sales.
@@ -67,6 +69,14 @@ export fn allocate(stores: [Store], supply: u32, case_size: CaseSize, edit cases
   claim succeeds == every store in stores { is_usable(store) }
   claim if fails { cases == old cases }
   claim if succeeds { result.outlooks.size == stores.size }
+
+  // **A refusal names the first bad store,** and that store's first problem.
+  claim if fails bad {
+    bad.store < stores.size
+      and not is_usable(stores[bad.store])
+      and is_first_problem(stores[bad.store], bad.problem)
+      and every n in 0..bad.store { is_usable(stores[n]) }
+  }
 
   // **No case is lost or invented.**
   claim if succeeds { cases.sum() + result.leftover == supply }

@@ -107,6 +107,20 @@ test "a bad store is named, even if it has no room, and nothing is allocated" {
   expect cases == [7, 7]
 }
 
+fn refusal(stores: [Store], edit cases: [u32]) -> BadStore? {
+  _ = allocate(stores, 3, 4, edit cases) catch bad { return bad }
+  none
+}
+
+test "of several bad stores, the first is named, with its own problem" {
+  first = each(0..4)
+  var stores = List.filled(6, lumpy()), cases = List.filled(6, u32(7))
+  stores[first].delivery = [0.5]
+  stores[4].daily_sales = []
+  expect refusal(stores, edit cases) == BadStore { store: first, problem: :bad_delivery_total(0.5) }
+  expect cases == [7, 7, 7, 7, 7, 7]
+}
+
 type Samples = List<Sample> where it.size <= 4
 type SmallCase = u32 where 1 <= it <= 4
 

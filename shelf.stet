@@ -2,7 +2,7 @@
 
 import ./auction { Offer, Saving }
 import ./distribution { Tails }
-import ./store { Problem, Store, is_usable }
+import ./store { Problem, Store, is_first_problem, is_usable }
 
 // The units in a case.
 pub type CaseSize = u32 where it >= 1
@@ -33,6 +33,7 @@ pub spec fn fits(store: Store, cases: Int, case_size: Int) -> Bool {
 
 pub fn Shelf.of(store: Store, case_size: CaseSize) -> Shelf fails Problem {
   claim succeeds == is_usable(store)
+  claim if fails problem { is_first_problem(store, problem) }
   claim if succeeds { result.room == 0 or fits(store, result.room, case_size) }
   claim if succeeds { not fits(store, result.room + 1, case_size) }
 

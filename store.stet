@@ -45,22 +45,55 @@ pub Problem is Shown {
 const delivery_tolerance = 1e-6
 
 pub spec fn is_usable(store: Store) -> Bool {
-  store.daily_sales.size > 0
-    and (every weights in store.daily_sales { is_histogram(weights) })
-    and (every probability in store.delivery { is_weight(probability) })
+  are_histograms(store.daily_sales)
+    and are_weights(store.delivery)
     and (store.delivery.sum() - 1.0).abs() <= 1e-6
 }
 
+spec fn are_histograms(days: [List<F64>]) -> Bool {
+  days.size > 0 and every weights in days { is_histogram(weights) }
+}
+
 spec fn is_histogram(weights: [F64]) -> Bool {
-  (every weight in weights { is_weight(weight) })
-    and is_weight(weights.sum())
-    and weights.sum() > 0.0
+  are_weights(weights) and is_weight(weights.sum()) and weights.sum() > 0.0
+}
+
+spec fn are_weights(weights: [F64]) -> Bool {
+  every weight in weights { is_weight(weight) }
 }
 
 spec fn is_weight(weight: F64) -> Bool { weight.is_finite() and weight >= 0.0 }
 
+// Whether a store really has this problem, at the place that it names, and has none before it. The
+// histograms come first, in order, and then the delivery probabilities.
+pub spec fn is_first_problem(store: Store, problem: Problem) -> Bool {
+  days = store.daily_sales
+  match problem {
+    :no_histograms => days.size == 0
+    :bad_weight(day, units) => is_first_bad_day(days, day) and is_first_bad_weight(days[day], units)
+    :bad_histogram_total(day) => is_first_bad_day(days, day) and are_weights(days[day])
+    :bad_delivery_probability(wait) =>
+      are_histograms(days) and is_first_bad_weight(store.delivery, wait)
+    :bad_delivery_total(sum) => are_histograms(days)
+      and are_weights(store.delivery)
+      and identical(sum, store.delivery.sum())
+      and not is_usable(store)
+  }
+}
+
+spec fn is_first_bad_day(days: [List<F64>], day: Size) -> Bool {
+  day < days.size
+    and not is_histogram(days[day])
+    and every earlier in 0..day { is_histogram(days[earlier]) }
+}
+
+spec fn is_first_bad_weight(weights: [F64], at: Size) -> Bool {
+  at < weights.size and not is_weight(weights[at]) and are_weights(weights[..at])
+}
+
 fn Store.validate(self) fails Problem {
   claim succeeds == is_usable(self)
+  claim if fails problem { is_first_problem(self, problem) }
 
   if @daily_sales.is_empty() { fail :no_histograms }
 
@@ -83,6 +116,7 @@ fn find_bad_weight(weights: [F64]) -> Size? {
 // The demand before the next delivery, in a buffer with room for the demands below `limit`.
 pub fn Store.demand(self, limit: Size) -> Distribution fails Problem {
   claim succeeds == is_usable(self)
+  claim if fails problem { is_first_problem(self, problem) }
   claim if succeeds { result.limit == limit }
 
   @validate()

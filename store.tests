@@ -15,6 +15,13 @@ test "a bad weight is refused, with its place" {
   expect store_with([[1.0]], [1.0, bad]).demand(4) fails :bad_delivery_probability(1)
 }
 
+test "of several problems, the first is reported" {
+  expect refusal(store_with([[1.0], [1.0, -1.0, nan], [nan], []], [nan])) == :bad_weight(1, 1)
+  expect refusal(store_with([[1.0], [0.0], [nan], []], [nan])) == :bad_histogram_total(1)
+  expect refusal(store_with([[1.0]], [0.5, -1.0, nan, 9.0])) == :bad_delivery_probability(1)
+  expect refusal(store_with([], [nan])) == :no_histograms
+}
+
 test "a store has to have some record of its sales" {
   expect store_with([], [1.0]).demand(4) fails :no_histograms
   expect store_with([[1.0], []], [1.0]).demand(4) fails :bad_histogram_total(1)

@@ -31,16 +31,21 @@ fn the_largest_numbers_do_not_overflow() {
 }
 
 #[test]
-fn a_bad_store_is_named_and_nothing_is_allocated() {
-    let mut cases = [99; 2];
-    let stores = [store(0, 12), Store { delivery: vec![0.5, 0.25], ..store(0, 12) }];
+fn the_first_bad_store_is_named_and_nothing_is_allocated() {
+    let mut cases = [99; 4];
+    let stores = [
+        store(0, 12),
+        Store { delivery: vec![0.5, 0.25], ..store(0, 12) },
+        Store { daily_sales: vec![], ..store(0, 12) },
+        store(0, 12),
+    ];
     let error = allocate(&stores, 3, 4, &mut cases).unwrap_err();
     assert_eq!(error.to_string(), "store 1: delivery adds up to 0.75, and not to 1");
     assert!(matches!(
         error,
         stet::Error::Failed(BadStore { store: 1, problem: Problem::BadDeliveryTotal { .. } })
     ));
-    assert_eq!(cases, [99; 2]);
+    assert_eq!(cases, [99; 4]);
 }
 
 #[test]
