@@ -1,5 +1,7 @@
-// A slow, plain model of the spec, which uses none of the library's code. It lists every way that
-// the days could go, and has no buffer to overflow.
+// Two slow, plain models of the spec, which use none of the library's code and have no buffer to
+// overflow. `outcomes` lists every way that a few days could go, and `day_by_day` can follow weeks.
+
+import random
 
 pub data Outcome { units: Int, probability: F64 }
 
@@ -33,6 +35,53 @@ pub fn outcomes(histograms: Histograms, delivery: Weights) -> List<Outcome> {
   }
 
   all
+}
+
+// Walks forward through the calendar, with one probability for each total that has sold so far.
+pub fn day_by_day(histograms: [List<F64>], delivery: [F64]) -> List<Outcome> {
+  var so_far: List<F64> = [1.0], at_delivery = List<F64>(), today = 0
+  for chance in delivery {
+    at_delivery.grow_to(so_far.size, 0.0)
+    for units, probability in so_far { at_delivery[units] += chance * probability }
+
+    weights = histograms[today]
+    whole = weights.sum()
+    var by_tonight = List.filled(so_far.size + weights.size - 1, 0.0)
+    for units, probability in so_far {
+      for sold, weight in weights { by_tonight[units + sold] += probability * (weight / whole) }
+    }
+
+    so_far = by_tonight
+    today = if today + 1 == histograms.size { 0 } else { today + 1 }
+  }
+
+  List.filled_by(at_delivery.size, units => Outcome { units, probability: at_delivery[units] })
+}
+
+test "the two models agree" (histograms: Histograms, delivery: Weights) {
+  paths = outcomes(histograms, delivery)
+  totals = day_by_day(histograms.map(weights => floats(weights)), shares(delivery))
+  for total in 0..=10 {
+    expect is_close(chance(totals, units => units == total), chance(paths, units => units == total))
+  }
+}
+
+// A store's daily sales and delivery probabilities, at the sizes that a planning job has.
+pub data Forecast { histograms: List<List<F64>>, delivery: List<F64> }
+
+// Usually a week of histograms, which all differ, and a wait of up to two to eight weeks.
+pub fn any_forecast(edit rng: random.Rng) -> Forecast {
+  days = if rng.below(3) == 0 { 1 + rng.below(31) } else { 7 }
+  histograms = List.filled_by(days, _ => any_weights(edit rng, 1 + rng.below(10)))
+  waits = any_weights(edit rng, 15 + rng.below(43))
+  Forecast { histograms, delivery: waits.map(weight => weight / waits.sum()) }
+}
+
+// About half of them are zero, but never all.
+fn any_weights(edit rng: random.Rng, size: Size) -> List<F64> {
+  var weights = List.filled_by(size, _ => F64(rng.below(2) * rng.below(50)))
+  weights[rng.below(size)] += 1.0
+  weights
 }
 
 pub fn chance(all: [Outcome], happens: fn(Int) -> Bool) -> F64 {

@@ -1,3 +1,4 @@
+import random
 import ./model
 
 // Sells 4 units on one day in four, and has one or two days to wait.
@@ -56,18 +57,48 @@ fn Sample.store(self) -> Store {
   }
 }
 
-test "buffers of any size agree with the model" (sample: Sample, size: Small) {
-  all = model.outcomes(sample.histograms, sample.delivery)
+fn expect_buffers_agree(store: Store, all: [model.Outcome], size: Size) {
   var probabilities = List.filled(size, 7.0), lost_sales = List.filled(size, 7.0)
-  tail = demand_before_delivery(sample.store(), edit probabilities)
-  expect expected_lost_sales(sample.store(), edit lost_sales) == tail
+  tail = demand_before_delivery(store, edit probabilities)
+  expect expected_lost_sales(store, edit lost_sales) == tail
   expect model.is_close(tail.probability, model.chance(all, units => units >= size))
   expect model.is_close(tail.lost_sales, model.lost_sales(all, size))
-  for level in 0..Int(size) {
+  for level in 0..size {
     expect model.is_close(probabilities[level], model.chance(all, units => units == level))
     expect model.is_close(lost_sales[level], model.lost_sales(all, level))
   }
 }
+
+test "buffers of any size agree with the model" (sample: Sample, size: Small) {
+  expect_buffers_agree(sample.store(), model.outcomes(sample.histograms, sample.delivery), size)
+}
+
+fn store_of(forecast: model.Forecast, stock: u32 = 0, shelf_limit: u32 = 0) -> Store {
+  Store { daily_sales: forecast.histograms, delivery: forecast.delivery, shelf_limit, stock }
+}
+
+test "a week of histograms and a wait of weeks agree with the model" (seed: u64) {
+  var rng = random.new(seed)
+  forecast = model.any_forecast(edit rng)
+  all = model.day_by_day(forecast.histograms, forecast.delivery)
+  expect_buffers_agree(store_of(forecast), all, rng.below(all.size + 10))
+}
+
+test "each day of a long wait has its own histogram" {
+  // The first day always sells 1 unit, the second 2, and so on.
+  days = each(7, 30, 365)
+  wait = each(6, 7, 8, 29, 364, 1000)
+  daily_sales = List.filled_by(days, day => certain(day + 1))
+  (rounds, rest) = (wait / days, wait % days)
+  sold = rounds * days * (days + 1) / 2 + rest * (rest + 1) / 2
+
+  var buffer = List.filled(20, 7.0)
+  tail = expected_lost_sales(Store { ..lumpy(), daily_sales, delivery: certain(wait) }, edit buffer)
+  expect buffer == List.filled_by(20, stock => F64(sold - stock))
+  expect tail == Tail { probability: 1.0, lost_sales: F64(sold - 20) }
+}
+
+fn certain(value: Size) -> List<F64> { List.filled(value, 0.0) + [1.0] }
 
 fn allocated(stores: [Store], supply: u32, case_size: CaseSize) -> (List<u32>, u32) {
   var cases = List.filled(stores.size, u32(99))
