@@ -215,3 +215,51 @@ test "weights of wildly different sizes keep the rules" (
   // Savings that rounding had put out of order would panic here.
   expect allocated([wild, wild], 40, case_size) == ([20, 20], 0)
 }
+
+// From too small to change a sum of 1, down to the smallest float.
+fn tiny_chance() -> F64 { each(1e-17, 1e-30, 1e-100, 1e-300, 5e-324) }
+
+// Checks a store that sells nothing, except for a tiny chance of 3 units.
+fn expect_kept(store: Store, tiny: F64) {
+  var long = List.filled(5, 7.0), short = List.filled(2, 7.0)
+  expect demand_before_delivery(store, edit long) == Tail {}
+  expect long == [1.0, 0.0, 0.0, tiny, 0.0]
+  expect demand_before_delivery(store, edit short) == Tail { probability: tiny, lost_sales: tiny }
+  expect expected_lost_sales(store, edit short) == Tail { probability: tiny, lost_sales: tiny }
+  expect short == [3.0 * tiny, 2.0 * tiny]
+}
+
+test "a tiny chance of a sale is kept, on whichever day it falls" {
+  tiny = tiny_chance()
+  var daily_sales = List.filled(7, certain(0))
+  daily_sales[each(0, 3, 6)] = [1.0, 0.0, 0.0, tiny]
+  expect_kept(Store { ..lumpy(), daily_sales, delivery: certain(7) }, tiny)
+}
+
+test "a tiny chance of a late delivery is kept" {
+  tiny = tiny_chance()
+  daily_sales = List.filled(4, certain(0)) + [certain(3), certain(0)]
+  delivery = certain(2) + List.filled(each(2, 3), 0.0) + [tiny]
+  expect_kept(Store { ..lumpy(), daily_sales, delivery }, tiny)
+}
+
+// Five of these can be multiplied, for four days and a delivery, and still be a normal float.
+type Rarity = Int where 0 <= it <= 200
+type Rarities = List<Rarity> where 1 <= it.size <= 5
+
+fn rare_weights(rarities: Rarities) -> List<F64> { rarities.map(rarity => F64(0.5).powi(rarity)) }
+
+test "rare sales and rare delays agree with the model" (
+  days: [Rarities; 3],
+  waits: Rarities,
+  size: Small,
+) {
+  weights = rare_weights(waits)
+  forecast = model.Forecast {
+    histograms: days.map(day => rare_weights(day)),
+    delivery: weights.map(weight => weight / weights.sum()),
+  }
+
+  all = model.day_by_day(forecast.histograms, forecast.delivery)
+  expect_buffers_agree(store_of(forecast), all, size)
+}
