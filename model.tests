@@ -92,6 +92,11 @@ pub fn lost_sales(all: [Outcome], stock: Int) -> F64 {
   all.sum(outcome => outcome.probability * F64(max(0, outcome.units - stock)))
 }
 
+// The expected number of units that sell from a case that's put on top of this stock.
+pub fn saving(all: [Outcome], stock: Int, case_size: Int) -> F64 {
+  all.sum(outcome => outcome.probability * F64((outcome.units - stock).clamp(0, case_size)))
+}
+
 // The tolerance is relative, so what's impossible has to be exactly zero.
 pub fn is_close(actual: F64, expected: F64) -> Bool {
   (actual - expected).abs() <= 1e-12 * expected.abs()

@@ -170,6 +170,12 @@ fn least_loss(samples: [Sample], supply: Int, case_size: Int) -> F64 {
   least
 }
 
+fn expect_outlook(outlook: Outlook, all: [model.Outcome], before: Int, after: Int) {
+  expect model.is_close(outlook.lost_sales_before, model.lost_sales(all, before))
+  expect model.is_close(outlook.lost_sales_after, model.lost_sales(all, after))
+  expect model.is_close(outlook.shortage_probability, model.chance(all, units => units > after))
+}
+
 test "no other allocation loses fewer sales, and the outlooks are the model's" (
   samples: Samples,
   supply: Small,
@@ -180,14 +186,42 @@ test "no other allocation loses fewer sales, and the outlooks are the model's" (
   for n, sample in samples {
     all = model.outcomes(sample.histograms, sample.delivery)
     stock = Int(sample.stock + cases[n] * case_size)
-    outlook = plan.outlooks[n]
-    expect model.is_close(outlook.lost_sales_before, model.lost_sales(all, sample.stock))
-    expect model.is_close(outlook.lost_sales_after, model.lost_sales(all, stock))
-    expect model.is_close(outlook.shortage_probability, model.chance(all, units => units > stock))
+    expect_outlook(plan.outlooks[n], all, sample.stock, stock)
     loss += model.lost_sales(all, stock)
   }
 
   expect model.is_close(loss, least_loss(samples, supply, case_size))
+}
+
+test "no case of hundreds would save more elsewhere, by the model's savings" (seed: u64) {
+  var rng = random.new(seed)
+  forecasts = List.filled_by(2 + rng.below(4), _ => model.any_forecast(edit rng))
+  stores = forecasts.map(forecast => store_of(forecast, u32(rng.below(20)), u32(rng.below(400))))
+  case_size = CaseSize(1 + rng.below(6))
+  var cases = List.filled(stores.size, u32(99))
+  plan = allocate(stores, u32(rng.below(600) / case_size), case_size, edit cases)
+
+  var worst_given = F64.infinity(), best_refused = 0.0
+  for n, store in stores {
+    all = model.day_by_day(store.daily_sales, store.delivery)
+    stock = Int(store.stock + cases[n] * case_size)
+    expect_outlook(plan.outlooks[n], all, store.stock, stock)
+    if cases[n] > 0 {
+      worst_given = min(worst_given, model.saving(all, stock - case_size, case_size))
+    }
+
+    if stock + case_size <= store.shelf_limit {
+      best_refused = max(best_refused, model.saving(all, stock, case_size))
+    }
+  }
+
+  expect worst_given >= best_refused or model.is_close(worst_given, best_refused)
+}
+
+test "the smallest saving comes before none at all" {
+  closed = Store { ..lumpy(), daily_sales: [[1.0]] }
+  rare = Store { ..lumpy(), daily_sales: [[1.0, 0.0, tiny_chance()]], delivery: certain(1) }
+  expect allocated([closed, rare], 2, 1) == ([0, 2], 0)
 }
 
 // Powers of two, from the smallest float up to about 1e301.

@@ -1,3 +1,6 @@
+import random
+import ./model
+
 // Demand is 0, 4 or 8 units, with probabilities of 1/4, 1/2 and 1/4.
 fn shelf(stock: u32, shelf_limit: u32, case_size: CaseSize) -> Shelf {
   daily_sales: List<List<F64>> = [[1.0, 0.0, 0.0, 0.0, 1.0]]
@@ -26,4 +29,37 @@ test "the largest numbers need no more room than the demand does" {
   expect shelf(0, most, most).offer() == Offer { room: 1, savings: [4.0] }
   expect shelf(0, most, 1).offer().savings.size == 8
   expect shelf(most, most, 1).outlook(0).lost_sales_before == 0.0
+}
+
+test "every case that fits is offered at what the model says it saves" (seed: u64) {
+  var rng = random.new(seed)
+  forecast = model.any_forecast(edit rng)
+  all = model.day_by_day(forecast.histograms, forecast.delivery)
+  store = Store {
+    daily_sales: forecast.histograms,
+    delivery: forecast.delivery,
+    shelf_limit: u32(rng.below(2 * all.size)),
+    stock: u32(rng.below(20)),
+  }
+
+  case_size = CaseSize(1 + rng.below(if rng.below(2) == 0 { 3 } else { 60 }))
+  offer = Shelf.of(store, case_size).offer()
+  for given in 0..Int(offer.room) {
+    saving = model.saving(all, store.stock + given * case_size, case_size)
+    expect model.is_close(offer.saving(given), saving)
+  }
+}
+
+test "an offer goes on until the savings are too small for a float" {
+  // Each unit is half as likely to be asked for as the one before.
+  halves = List.filled_by(1074, units => F64(0.5).powi(units + 1))
+  store = Store {
+    daily_sales: [halves + [5e-324]],
+    delivery: [0.0, 1.0],
+    shelf_limit: 2000,
+    stock: 0,
+  }
+
+  expect Shelf.of(store, 1).offer()
+    == Offer { room: 2000, savings: halves.map(half => Saving(half)) }
 }
