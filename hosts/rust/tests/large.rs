@@ -28,6 +28,46 @@ fn chain(stores: usize, bins: u32, shelf_limit: u32) -> Vec<Store> {
         .collect()
 }
 
+/// The probability of each demand before the delivery, worked out a day at a time without the
+/// library, and with no buffer to overflow.
+fn plain_demand(store: &Store) -> Vec<f64> {
+    let (mut so_far, mut at_delivery) = (vec![1.0], vec![]);
+    for (chance, weights) in store.delivery.iter().zip(store.daily_sales.iter().cycle()) {
+        at_delivery.resize(so_far.len(), 0.0);
+        for (sum, probability) in at_delivery.iter_mut().zip(&so_far) {
+            *sum += chance * probability;
+        }
+
+        let whole: f64 = weights.iter().sum();
+        let mut by_tonight = vec![0.0; so_far.len() + weights.len() - 1];
+        for (sold, weight) in weights.iter().enumerate().filter(|(_, &weight)| weight > 0.0) {
+            for (sum, probability) in by_tonight[sold..].iter_mut().zip(&so_far) {
+                *sum += probability * (weight / whole);
+            }
+        }
+        so_far = by_tonight;
+    }
+    at_delivery
+}
+
+/// The expected number of units that sell, out of `extra` that are put on top of `stock`.
+fn sold_of(demand: &[f64], stock: usize, extra: usize) -> f64 {
+    demand.iter().skip(stock).enumerate().map(|(short, p)| short.min(extra) as f64 * p).sum()
+}
+
+fn lost_sales(demand: &[f64], stock: usize) -> f64 {
+    sold_of(demand, stock, usize::MAX)
+}
+
+fn chance_of_at_least(demand: &[f64], units: usize) -> f64 {
+    demand.iter().skip(units).sum()
+}
+
+#[track_caller]
+fn assert_close(actual: f64, expected: f64) {
+    assert!((actual - expected).abs() <= 1e-12 * expected, "{actual:e} isn't {expected:e}");
+}
+
 /// Allocates a supply that's too small to fill the shelves, and checks the rules on the answer.
 fn check_allocation(stores: &[Store], supply: u32) {
     let mut cases = vec![0; stores.len()];
@@ -37,20 +77,26 @@ fn check_allocation(stores: &[Store], supply: u32) {
     assert_eq!((cases.iter().sum::<u32>(), plan.leftover), (supply, 0));
 
     let (mut worst_given, mut best_refused) = (f64::INFINITY, 0.0f64);
-    for (store, &cases) in stores.iter().zip(&cases) {
+    for ((store, &cases), outlook) in stores.iter().zip(&cases).zip(&plan.outlooks) {
         let (level, step) = ((store.stock + cases * CASE_SIZE) as usize, CASE_SIZE as usize);
         assert!(level <= store.shelf_limit as usize);
 
+        let demand = plain_demand(store);
+        assert_close(outlook.lost_sales_before, lost_sales(&demand, store.stock as usize));
+        assert_close(outlook.lost_sales_after, lost_sales(&demand, level));
+        assert_close(outlook.shortage_probability, chance_of_at_least(&demand, level + 1));
+
         let mut lost = vec![0.0; level + step + 1];
         expected_lost_sales(store, &mut lost).unwrap();
+        assert_close(lost[level], lost_sales(&demand, level));
         if cases > 0 {
-            worst_given = worst_given.min(lost[level - step] - lost[level]);
+            worst_given = worst_given.min(sold_of(&demand, level - step, step));
         }
         if level + step <= store.shelf_limit as usize {
-            best_refused = best_refused.max(lost[level] - lost[level + step]);
+            best_refused = best_refused.max(sold_of(&demand, level, step));
         }
     }
-    assert!(worst_given >= best_refused - 1e-9, "{worst_given} < {best_refused}");
+    assert!(worst_given >= best_refused * (1.0 - 1e-12), "{worst_given} < {best_refused}");
 }
 
 #[test]
@@ -61,6 +107,22 @@ fn a_large_chain() {
 #[test]
 fn fast_sellers_with_no_shelf_limit() {
     check_allocation(&chain(200, 1_000, u32::MAX), 1_000_000);
+}
+
+#[test]
+fn long_buffers_hold_the_plain_distribution() {
+    for store in chain(20, 1_000, 0) {
+        let demand = plain_demand(&store);
+        for size in [1, 999, 1_000, 1_001, demand.len() / 2, demand.len()] {
+            let mut buffer = vec![f64::NAN; size];
+            let tail = demand_before_delivery(&store, &mut buffer).unwrap();
+            for (&actual, &expected) in buffer.iter().zip(&demand) {
+                assert_close(actual, expected);
+            }
+            assert_close(tail.probability, chance_of_at_least(&demand, size));
+            assert_close(tail.lost_sales, lost_sales(&demand, size));
+        }
+    }
 }
 
 #[test]
