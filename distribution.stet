@@ -3,6 +3,8 @@
 // Every result here is made by adding and multiplying numbers that aren't negative. Working out a
 // tail as 1 minus the rest would round a small one to zero, or even below it.
 
+import ./formula { Demand }
+
 // The part of a distribution that's at some level or above it.
 pub data Tail {
   // The probability that demand is at least that level.
@@ -21,6 +23,10 @@ pub type Distribution {
 }
   claim @probabilities.size <= @limit
 
+pub spec fn Distribution.demand(self) -> Demand {
+  Demand { probabilities: @probabilities, overflow: @overflow }
+}
+
 // Scales a histogram so that it adds up to 1. No weight may be negative.
 pub fn Distribution.of_weights(weights: [F64]) -> Distribution {
   whole = weights.sum()
@@ -29,13 +35,25 @@ pub fn Distribution.of_weights(weights: [F64]) -> Distribution {
 }
 
 // A distribution's tail at each level from 0 to its limit, inclusive.
-pub type Tails { pub readonly limit: Size, levels: List<Tail> }
+pub type Tails {
+  pub readonly limit: Size,
+  pub readonly demand: ProofOnly<Demand>,
+  levels: List<Tail>,
+}
+  claim @levels.size == @demand.probabilities.size + 1
+  claim every level in 0..@levels.size { identical(@levels[level], formula.tail(@demand, level)) }
 
 pub fn Distribution.tails(self) -> Tails {
   claim result.limit == @limit
+  claim identical(result.demand, @demand())
 
   var levels = List.filled(@probabilities.size + 1, @overflow)
   for level in reverse 0..@probabilities.size {
+    invariant levels.size == @probabilities.size + 1
+    invariant every done in level..levels.size {
+      identical(levels[done], formula.tail(@demand(), done))
+    }
+
     above = levels[level + 1]
     levels[level] = Tail {
       probability: above.probability + @probabilities[level],
@@ -43,11 +61,13 @@ pub fn Distribution.tails(self) -> Tails {
     }
   }
 
-  Tails { limit: @limit, levels }
+  Tails { limit: @limit, demand: proof_only(@demand()), levels }
 }
 
 pub fn Tails.at(self, level: Size) -> Tail {
   require level <= @limit, "the overflow doesn't say how it's spread past the limit"
+
+  claim identical(result, formula.tail(@demand, level))
 
   // The list only stops short of the limit if no larger demand is possible.
   @levels.get(level) else Tail {}
@@ -129,7 +149,19 @@ simd fn convolve(dense: [F64], sparse: [F64], limit: Size) -> List<F64> {
 pub fn Tails.saved_between(self, low: Size, high: Size) -> F64 {
   require low <= high <= @limit
 
+  claim identical(result, formula.saved(@demand, low, high))
+
   var saved = 0.0
-  for level in low + 1..min(high + 1, @levels.size) { saved += @levels[level].probability }
+  for level in low + 1..min(high + 1, @levels.size) {
+    invariant identical(saved, formula.saved(@demand, low, level - 1))
+    invariant identical(saved + 0.0, saved)  // It isn't -0, so the zeros can be left out.
+
+    saved += @levels[level].probability
+  }
+
+  prove every level in max(low, min(high, @levels.size - 1))..high + 1 {
+    identical(saved, formula.saved(@demand, low, level))
+  }
+
   saved
 }
