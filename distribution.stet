@@ -29,6 +29,11 @@ pub spec fn Distribution.demand(self) -> Demand {
 
 // Scales a histogram so that it adds up to 1. No weight may be negative.
 pub fn Distribution.of_weights(weights: [F64]) -> Distribution {
+  claim identical(result.demand(), Demand {
+    probabilities: formula.shares(weights),
+    overflow: Tail {},
+  })
+
   whole = weights.sum()
   probabilities = weights.map(weight => weight / whole)
   Distribution { limit: probabilities.size, probabilities, overflow: Tail {} }
@@ -74,11 +79,14 @@ pub fn Tails.at(self, level: Size) -> Tail {
 }
 
 // One day's demand, with its tails worked out once for all the times that it's used.
-pub type Day { probabilities: List<F64>, tails: Tails }
+pub type Day { pub readonly probabilities: List<F64>, tails: Tails }
   claim 0 < @probabilities.size == @tails.limit
+  claim identical(@tails.demand, Demand { probabilities: @probabilities, overflow: Tail {} })
 
 pub fn Day.of_weights(weights: [F64]) -> Day {
   require weights.size > 0
+
+  claim identical(result.probabilities, formula.shares(weights))
 
   demand = Distribution.of_weights(weights)
   Day { tails: demand.tails(), probabilities: demand.probabilities }
@@ -89,12 +97,18 @@ pub fn Day.of_weights(weights: [F64]) -> Day {
 pub fn Distribution.before_delivery(days: [Day], delivery: [F64], limit: Size) -> Distribution {
   require days.size > 0
 
+  spec histograms = days.map(day => day.probabilities)
+
   claim result.limit == limit
+  claim identical(result.demand(), formula.from_day(histograms, delivery, limit, 0))
 
   // This is Horner's rule, with convolution as the product:
   // delivery[0] + days[0] * (delivery[1] + days[1] * (delivery[2] + …))
   var demand = Distribution { limit, probabilities: [], overflow: Tail {} }
   for wait in reverse 0..delivery.size {
+    invariant demand.limit == limit
+    invariant identical(demand.demand(), formula.from_day(histograms, delivery, limit, wait))
+
     demand.add_day(days[wait % days.size])
     demand.add_chance_of_no_demand(delivery[wait])
   }
@@ -103,6 +117,9 @@ pub fn Distribution.before_delivery(days: [Day], delivery: [F64], limit: Size) -
 }
 
 fn Distribution.add_chance_of_no_demand(edit self, probability: F64) {
+  claim @limit == old @limit
+  claim identical(@demand(), formula.or_no_demand((old self).demand(), probability, @limit))
+
   if @limit == 0 {
     @overflow.probability += probability
   } else {
@@ -112,11 +129,25 @@ fn Distribution.add_chance_of_no_demand(edit self, probability: F64) {
 }
 
 fn Distribution.add_day(edit self, day: Day) {
+  spec before = (old self).demand()
+
+  claim @limit == old @limit
+  claim identical(@demand(), formula.plus_day(before, day.probabilities, @limit))
+
   // Demand that has already overflowed stays there, and all of this day's sales add to its loss.
   @overflow.lost_sales += @overflow.probability * day.tails.at(0).lost_sales
 
   // The rest overflows if this day's demand covers the gap to the limit.
+  prove every units in 0..min(max(0, @limit - day.tails.limit), @probabilities.size) + 1 {
+    identical(@overflow, formula.overflow(before, day.probabilities, @limit, units))
+  }
+
   for units in max(0, @limit - day.tails.limit)..@probabilities.size {
+    invariant identical(
+      @overflow,
+      formula.overflow(before, day.probabilities, @limit, min(units, @probabilities.size)),
+    )
+
     spill = day.tails.at(@limit - units)
     @overflow.probability += @probabilities[units] * spill.probability
     @overflow.lost_sales += @probabilities[units] * spill.lost_sales
@@ -128,16 +159,40 @@ fn Distribution.add_day(edit self, day: Day) {
 // The first `limit` terms of a convolution, or all of them if there are fewer.
 simd fn convolve(dense: [F64], sparse: [F64], limit: Size) -> List<F64> {
   claim result.size <= limit
+  claim if sparse.size > 0 {
+    result.size == if dense.size == 0 { 0 } else { min(limit, dense.size + sparse.size - 1) }
+  }
+
+  claim every total in 0..result.size {
+    identical(result[total], formula.chance_of_total(dense, sparse, total, sparse.size))
+  }
 
   if dense.is_empty() or sparse.is_empty() { return [] }
 
   var sums = List.filled(min(limit, dense.size + sparse.size - 1), 0.0)
   for shift, factor in sparse.first_items(sums.size) {
+    invariant every total in 0..sums.size {
+      identical(sums[total], formula.chance_of_total(dense, sparse, total, shift))
+    }
+
     if factor == 0.0 { continue }  // Most of a lumpy histogram is empty.
 
     terms = dense.first_items(sums.size - shift)
     edit shifted = sums[shift..shift + terms.size]
-    for at, term in terms { shifted[at] += factor * term }
+    spec before = shifted
+    for at, term in terms {
+      invariant every i in 0..terms.size {
+        identical(shifted[i], if i < at { before[i] + factor * terms[i] } else { before[i] })
+      }
+
+      shifted[at] += factor * term
+    }
+  }
+
+  prove every total in 0..sums.size {
+    every end in min(sums.size, sparse.size)..sparse.size + 1 {
+      identical(sums[total], formula.chance_of_total(dense, sparse, total, end))
+    }
   }
 
   sums

@@ -29,3 +29,74 @@ pub spec fn saved(demand: Demand, low: Int, high: Int) -> F64 {
   if high <= low { return 0.0 }
   saved(demand, low, high - 1) + tail(demand, high).probability
 }
+
+// Weights, scaled to add up to 1.
+pub spec fn shares(weights: [F64]) -> List<F64> { weights.map(weight => weight / weights.sum()) }
+
+// The demand from the start of day `today` until the delivery, with room for the demands below
+// `limit`. Either the delivery comes now, or there's this day's demand and then the rest. It adds
+// up to the chance that the delivery hasn't come before today.
+pub spec fn from_day(days: [List<F64>], delivery: [F64], limit: Int, today: Int) -> Demand {
+  decreases delivery.size - today
+
+  if days.size == 0 or not 0 <= today < delivery.size {
+    return Demand { probabilities: [], overflow: Tail {} }
+  }
+
+  rest = from_day(days, delivery, limit, today + 1)
+  or_no_demand(plus_day(rest, days[today % days.size], limit), delivery[today], limit)
+}
+
+pub spec fn or_no_demand(demand: Demand, chance: F64, limit: Int) -> Demand {
+  var mixed = demand
+  if limit == 0 {
+    mixed.overflow.probability += chance
+  } else {
+    if mixed.probabilities.size == 0 { mixed.probabilities = [0.0] }
+    mixed.probabilities[0] += chance
+  }
+
+  mixed
+}
+
+// Each pair of a demand and a day's sales goes either into the list or into the overflow.
+pub spec fn plus_day(demand: Demand, day: [F64], limit: Int) -> Demand {
+  known = demand.probabilities
+  size = if known.size == 0 { 0 } else { min(limit, known.size + day.size - 1) }
+  Demand {
+    probabilities: range_list(0, size).map(units => chance_of_total(known, day, units, day.size)),
+    overflow: overflow(demand, day, limit, known.size),
+  }
+}
+
+// The chance that a demand and a day's sales add up to `total`, with that day's sales below `end`.
+pub spec fn chance_of_total(known: [F64], day: [F64], total: Int, end: Int) -> F64 {
+  decreases end
+
+  if not 0 < end <= day.size { return 0.0 }
+  sold = end - 1
+  others = chance_of_total(known, day, total, sold)
+  if day[sold] == 0.0 or not 0 <= total - sold < known.size { return others }
+  others + day[sold] * known[total - sold]
+}
+
+// The tail at `limit` after another day. That's what had overflowed already, which loses all of the
+// day's sales too, and each demand below `end` that the day's sales take to the limit.
+pub spec fn overflow(demand: Demand, day: [F64], limit: Int, end: Int) -> Tail {
+  decreases end
+
+  sales = Demand { probabilities: day, overflow: Tail {} }
+  if not 0 < end <= demand.probabilities.size {
+    Tail { probability, lost_sales } = demand.overflow
+    return Tail { probability, lost_sales: lost_sales + probability * tail(sales, 0).lost_sales }
+  }
+
+  units = end - 1
+  others = overflow(demand, day, limit, units)
+  if units + day.size < limit { return others }
+  spill = tail(sales, limit - units)
+  Tail {
+    probability: others.probability + demand.probabilities[units] * spill.probability,
+    lost_sales: others.lost_sales + demand.probabilities[units] * spill.lost_sales,
+  }
+}

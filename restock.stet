@@ -4,15 +4,24 @@
 import math
 import ./auction
 import ./distribution { Tail }
+import ./formula
 import ./shelf { CaseSize, Outlook, Shelf, fits }
-import ./store { Problem, Store, is_first_problem, is_usable }
+import ./store { Problem, Store, demand_of, is_first_problem, is_usable }
 
 // Sets `probabilities[n]` to the probability that demand before the next delivery is exactly n
 // units. Returns the tail at `probabilities.size`, which is all that the buffer has no room for.
 export fn demand_before_delivery(store: Store, edit probabilities: [F64]) -> Tail fails Problem {
+  spec wanted = demand_of(store, (old probabilities).size)
+
   claim succeeds == is_usable(store)
   claim if fails problem { is_first_problem(store, problem) }
   claim if fails { identical(probabilities, old probabilities) }
+  claim if succeeds { identical(result, wanted.overflow) }
+  claim if succeeds {
+    every units in 0..probabilities.size {
+      identical(probabilities[units], wanted.probabilities.get(units) else 0.0)
+    }
+  }
 
   // **Nothing is discarded.**
   tested claim if succeeds {
@@ -29,9 +38,17 @@ export fn demand_before_delivery(store: Store, edit probabilities: [F64]) -> Tai
 // Sets `lost_sales[n]` to the sales that the store expects to lose before the next delivery if it
 // has n units. Demand beyond the buffer's end is counted in full, and its tail is returned.
 export fn expected_lost_sales(store: Store, edit lost_sales: [F64]) -> Tail fails Problem {
+  spec wanted = demand_of(store, (old lost_sales).size)
+
   claim succeeds == is_usable(store)
   claim if fails problem { is_first_problem(store, problem) }
   claim if fails { identical(lost_sales, old lost_sales) }
+  claim if succeeds { identical(result, wanted.overflow) }
+  claim if succeeds {
+    every level in 0..lost_sales.size {
+      identical(lost_sales[level], formula.tail(wanted, level).lost_sales)
+    }
+  }
 
   // More stock never loses more sales.
   tested claim if succeeds {

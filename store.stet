@@ -1,6 +1,7 @@
 // What the planning job knows about one store, and the checks on it.
 
 import ./distribution { Day, Distribution }
+import ./formula { Demand }
 
 // One product at one store. Sales, stock and the shelf limit are all in single units.
 pub data Store {
@@ -113,13 +114,25 @@ fn find_bad_weight(weights: [F64]) -> Size? {
   weights.find_where(weight => not 0.0 <= weight < F64.infinity())
 }
 
+// What `Store.demand` has to work out.
+pub spec fn demand_of(store: Store, limit: Int) -> Demand {
+  days = store.daily_sales.map(weights => formula.shares(weights))
+  formula.from_day(days, formula.shares(store.delivery), limit, 0)
+}
+
 // The demand before the next delivery, in a buffer with room for the demands below `limit`.
 pub fn Store.demand(self, limit: Size) -> Distribution fails Problem {
   claim succeeds == is_usable(self)
   claim if fails problem { is_first_problem(self, problem) }
-  claim if succeeds { result.limit == limit }
+  claim if succeeds {
+    result.limit == limit and identical(result.demand(), demand_of(self, limit))
+  }
 
   @validate()
   days = @daily_sales.map(weights => Day.of_weights(weights))
+  prove identical(
+    days.map(day => day.probabilities),
+    @daily_sales.map(weights => formula.shares(weights)),
+  )
   Distribution.before_delivery(days, Distribution.of_weights(@delivery).probabilities, limit)
 }
