@@ -3,10 +3,23 @@
 // These are floats, so the order of each sum is part of its formula. The proofs show that the code
 // has every term of them, for input of any size. Only the tests show that they're accurate.
 
+part proofs/formula
+
 import ./distribution { Tail }
 
 // The probability of each demand from 0 up, and the tail that starts where that list ends.
 pub spec data Demand { probabilities: List<F64>, overflow: Tail }
+
+// This allows NaN, which only the tests rule out.
+pub spec fn has_no_negatives(demand: Demand) -> Bool {
+  none_negative(demand.probabilities) and not is_negative(demand.overflow)
+}
+
+pub spec fn none_negative(chances: [F64]) -> Bool {
+  every chance in chances { not chance < 0.0 }
+}
+
+pub spec fn is_negative(part: Tail) -> Bool { part.probability < 0.0 or part.lost_sales < 0.0 }
 
 // The chance that demand reaches a level, and the expected demand above that level.
 pub spec fn tail(demand: Demand, level: Int) -> Tail {

@@ -23,6 +23,11 @@ export fn demand_before_delivery(store: Store, edit probabilities: [F64]) -> Tai
     }
   }
 
+  // No probability is negative.
+  claim if succeeds {
+    formula.none_negative(probabilities) and not formula.is_negative(result)
+  }
+
   // **Nothing is discarded.**
   tested claim if succeeds {
     (math.sum(probabilities) + result.probability - 1.0).abs() <= 1e-9
@@ -50,13 +55,19 @@ export fn expected_lost_sales(store: Store, edit lost_sales: [F64]) -> Tail fail
     }
   }
 
-  // More stock never loses more sales.
+  // More stock never loses more sales, and no loss is negative. The tested claim rules out NaN too.
+  claim if succeeds {
+    formula.none_negative(lost_sales)
+      and every level in 1..lost_sales.size { not lost_sales[level] > lost_sales[level - 1] }
+  }
+
   tested claim if succeeds {
     every level in 1..lost_sales.size { 0.0 <= lost_sales[level] <= lost_sales[level - 1] }
   }
 
   demand = store.demand(lost_sales.size)
   tails = demand.tails()
+  proof formula.losses_never_rise(wanted)
   for level in 0..lost_sales.size { lost_sales[level] = tails.at(level).lost_sales }
 
   demand.overflow

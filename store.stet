@@ -116,8 +116,19 @@ fn find_bad_weight(weights: [F64]) -> Size? {
 
 // What `Store.demand` has to work out.
 pub spec fn demand_of(store: Store, limit: Int) -> Demand {
+  claim if is_usable(store) { formula.has_no_negatives(result) }
+
   days = store.daily_sales.map(weights => formula.shares(weights))
-  formula.from_day(days, formula.shares(store.delivery), limit, 0)
+  delivery = formula.shares(store.delivery)
+  prove if is_usable(store) {
+    formula.has_no_negatives(formula.from_day(days, delivery, limit, 0))
+  } by {
+    prove every day in days { formula.none_negative(day) }
+    prove formula.none_negative(delivery)
+    formula.demand_has_no_negatives(days, delivery, limit, 0)
+  }
+
+  formula.from_day(days, delivery, limit, 0)
 }
 
 // The demand before the next delivery, in a buffer with room for the demands below `limit`.
