@@ -5,7 +5,7 @@ import math
 import ./auction
 import ./distribution { Tail }
 import ./formula
-import ./shelf { CaseSize, Outlook, Shelf, fits }
+import ./shelf { CaseSize, Outlook, Shelf, fits, outlook_at, saving_at }
 import ./store { Problem, Store, demand_of, is_first_problem, is_usable }
 
 // Sets `probabilities[n]` to the probability that demand before the next delivery is exactly n
@@ -124,13 +124,18 @@ export fn allocate(stores: [Store], supply: u32, case_size: CaseSize, edit cases
     every from in 0..stores.size {
       every to in 0..stores.size {
         every case in 0..Int(cases[from]) {
-          if fits(stores[to], cases[to] + 1, case_size)
-              and Shelf.of(stores[from], case_size).offer() returns winner
-              and Shelf.of(stores[to], case_size).offer() returns loser {
-            winner.saving(case) >= loser.saving(cases[to])
+          if fits(stores[to], cases[to] + 1, case_size) {
+            saving_at(stores[from], case, case_size) >= saving_at(stores[to], cases[to], case_size)
           }
         }
       }
+    }
+  }
+
+  // Each outlook is for its own store, with the cases that it was given.
+  claim if succeeds {
+    every n in 0..stores.size {
+      identical(result.outlooks[n], outlook_at(stores[n], cases[n], case_size))
     }
   }
 
@@ -143,7 +148,7 @@ export fn allocate(stores: [Store], supply: u32, case_size: CaseSize, edit cases
 
     invariant every at in 0..n { not fits(stores[at], shelves[at].room + 1, case_size) }
     invariant every at in 0..n {
-      Shelf.of(stores[at], case_size) returns made and identical(made, shelves[at])
+      identical(shelves[at].store, stores[at]) and shelves[at].case_size == case_size
     }
 
     shelves.push(Shelf.of(store, case_size) catch problem { fail BadStore { store: n, problem } })

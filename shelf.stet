@@ -2,7 +2,8 @@
 
 import ./auction { Offer, Saving }
 import ./distribution { Tails }
-import ./store { Problem, Store, is_first_problem, is_usable }
+import ./formula { Demand }
+import ./store { Problem, Store, demand_of, is_first_problem, is_usable }
 
 // The units in a case.
 pub type CaseSize = u32 where it >= 1
@@ -18,22 +19,51 @@ pub data Outlook {
 }
 
 pub type Shelf {
+  pub readonly store: ProofOnly<Store>,
   stock: u32,
-  case_size: CaseSize,
+  pub readonly case_size: CaseSize,
   // The whole cases that fit.
   pub readonly room: u32,
   tails: Tails,
 }
   claim Int(@stock) + Int(@room) * Int(@case_size) < @tails.limit
+  claim @stock == @store.stock and identical(@tails.demand, shelf_demand(@store, @case_size))
+  claim formula.has_no_negatives(@tails.demand)
 
 // Whether a store's shelf can hold its stock and this many cases.
 pub spec fn fits(store: Store, cases: Int, case_size: Int) -> Bool {
   store.stock + cases * case_size <= store.shelf_limit
 }
 
+// A store's demand, in a list that goes up to the most that whole cases could put on its shelf.
+spec fn shelf_demand(store: Store, case_size: CaseSize) -> Demand {
+  room = max(0, store.shelf_limit - store.stock) / case_size
+  demand_of(store, store.stock + room * case_size + 1)
+}
+
+// The expected sales that one more case saves at a store that has been given `given` of them.
+pub spec fn saving_at(store: Store, given: Int, case_size: CaseSize) -> F64 {
+  stock = store.stock + given * case_size
+  formula.saved(shelf_demand(store, case_size), stock, stock + case_size)
+}
+
+pub spec fn outlook_at(store: Store, cases: Int, case_size: CaseSize) -> Outlook {
+  demand = shelf_demand(store, case_size)
+  stock = store.stock + cases * case_size
+  Outlook {
+    lost_sales_before: formula.tail(demand, store.stock).lost_sales,
+    lost_sales_after: formula.tail(demand, stock).lost_sales,
+    shortage_probability: formula.tail(demand, stock + 1).probability,
+  }
+}
+
 pub fn Shelf.of(store: Store, case_size: CaseSize) -> Shelf fails Problem {
   claim succeeds == is_usable(store)
   claim if fails problem { is_first_problem(store, problem) }
+  claim if succeeds {
+    identical(result.store, store) and result.case_size == case_size
+  }
+
   claim if succeeds { result.room == 0 or fits(store, result.room, case_size) }
   claim if succeeds { not fits(store, result.room + 1, case_size) }
 
@@ -45,7 +75,8 @@ pub fn Shelf.of(store: Store, case_size: CaseSize) -> Shelf fails Problem {
 
   // No case can meet demand beyond a full shelf, so the overflow says all that's needed about it.
   fullest = Int(store.stock) + Int(room) * Int(case_size)
-  Shelf { stock: store.stock, case_size, room, tails: store.demand(fullest + 1).tails() }
+  tails = store.demand(fullest + 1).tails()
+  Shelf { store: proof_only(store), stock: store.stock, case_size, room, tails }
 }
 
 fn Shelf.level(self, cases: u32) -> Size {
@@ -57,10 +88,38 @@ fn Shelf.level(self, cases: u32) -> Size {
 pub fn Shelf.offer(self) -> Offer {
   claim result.room == @room
 
+  // Every case that fits is offered at what it saves, however many there are and however little.
+  claim every given in 0..Int(@room) {
+    result.saving(given) == saving_at(@store, given, @case_size)
+  }
+
   var savings = List<Saving>()
   for given in 0..@room {
+    invariant savings.size == given
+    invariant every earlier in 0..savings.size {
+      savings[earlier] == saving_at(@store, earlier, @case_size)
+    }
+
     saving = @tails.saved_between(@level(given), @level(given + 1))
-    if saving == 0.0 { break }  // Demand can't reach this case, or any after it.
+    prove identical(saving, saving_at(@store, given, @case_size))
+    if saving == 0.0 {
+      // Demand can't reach this case, or any after it.
+      prove every later in given + 1..Int(@room) {
+        saving_at(@store, later, @case_size) == 0.0
+      } by {
+        spec stock = @stock + later * @case_size
+        formula.nothing_more_is_saved(
+          @tails.demand,
+          @level(given),
+          @level(given + 1),
+          stock,
+          stock + @case_size,
+        )
+      }
+
+      break
+    }
+
     savings.push(saving)
   }
 
@@ -70,6 +129,8 @@ pub fn Shelf.offer(self) -> Offer {
 
 pub fn Shelf.outlook(self, cases: u32) -> Outlook {
   require cases <= @room
+
+  claim identical(result, outlook_at(@store, cases, @case_size))
 
   level = @level(cases)
   Outlook {

@@ -71,3 +71,39 @@ pub proof fn demand_has_no_negatives(days: [List<F64>], delivery: [F64], limit: 
     )
   }
 }
+
+// If demand can't reach a level, it can't reach a higher one.
+proof fn stays_out_of_reach(demand: Demand, level: Int, higher: Int) {
+  require has_no_negatives(demand), 0 <= level <= higher, tail(demand, level).probability == 0.0
+  decreases higher - level
+
+  claim tail(demand, higher).probability == 0.0
+
+  tail_is_not_negative(demand, level + 1)
+  if level < higher { stays_out_of_reach(demand, level + 1, higher) }
+}
+
+proof fn saved_is_not_negative(demand: Demand, low: Int, high: Int) {
+  require has_no_negatives(demand)
+  decreases high - low
+
+  claim not saved(demand, low, high) < 0.0
+
+  tail_is_not_negative(demand, high)
+  if low < high { saved_is_not_negative(demand, low, high - 1) }
+}
+
+// Once some units save nothing, so do any that are put on top of them.
+pub proof fn nothing_more_is_saved(demand: Demand, low: Int, high: Int, from: Int, to: Int) {
+  require has_no_negatives(demand), 0 <= low < high <= from, saved(demand, low, high) == 0.0
+  decreases to - from
+
+  claim saved(demand, from, to) == 0.0
+
+  if from < to {
+    saved_is_not_negative(demand, low, high - 1)
+    tail_is_not_negative(demand, high)
+    stays_out_of_reach(demand, high, to)
+    nothing_more_is_saved(demand, low, high, from, to - 1)
+  }
+}
