@@ -44,6 +44,18 @@ pub fn divide(offers: [Offer], supply: u32, edit cases: [u32]) -> u32 {
     }
   }
 
+  // Of cases that save the same, the store that had fewer came first, and then the earlier store.
+  claim every from in 0..offers.size {
+    every to in 0..offers.size {
+      every case in 0..Int(cases[from]) {
+        if cases[to] < offers[to].room
+            and offers[from].saving(case) == offers[to].saving(cases[to]) {
+          case < cases[to] or (case == cases[to] and from < to)
+        }
+      }
+    }
+  }
+
   // Each store that has room has one bid, which is for its next case.
   var bids = Heap<Bid>()
   cases.fill(0)
@@ -61,7 +73,7 @@ pub fn divide(offers: [Offer], supply: u32, edit cases: [u32]) -> u32 {
   }
 
   var left = supply
-  spec var last_saving = F64.infinity()
+  spec var last: Bid? = none
   while left > 0 {
     invariant cases.sum() + left == supply
     invariant is_heap(bids.items(), outbids)
@@ -71,15 +83,21 @@ pub fn divide(offers: [Offer], supply: u32, edit cases: [u32]) -> u32 {
       bids_from(bids.items(), store) == if cases[store] < offers[store].room { 1 } else { 0 }
     }
 
-    // The last case's saving divides the cases that were given from those that weren't.
-    invariant every entry in bids.items() { entry.saving <= last_saving }
+    // The last bid that won divides the cases that were given from those that weren't.
+    invariant if last is some(won) {
+      every entry in bids.items() { outbids(won, entry) }
+    }
+
     invariant every store in 0..offers.size {
-      every case in 0..Int(cases[store]) { offers[store].saving(case) >= last_saving }
+      every case in 0..Int(cases[store]) {
+        last is some(won)
+          and not outbids(won, Bid { store, given: u32(case), saving: offers[store].saving(case) })
+      }
     }
 
     spec before = bids.items()
     best = bids.pop(outbids) else break
-    spec last_saving = best.saving
+    spec last = best
     store = best.store
     prove every other in 0..offers.size {
       bids_from(bids.items(), other) == bids_from(before, other) - Int(other == store)

@@ -132,6 +132,21 @@ export fn allocate(stores: [Store], supply: u32, case_size: CaseSize, edit cases
     }
   }
 
+  // Of cases that save the same, the store that had fewer came first, and then the earlier store.
+  claim if succeeds {
+    every from in 0..stores.size {
+      every to in 0..stores.size {
+        every case in 0..Int(cases[from]) {
+          if fits(stores[to], cases[to] + 1, case_size)
+              and saving_at(stores[from], case, case_size)
+                == saving_at(stores[to], cases[to], case_size) {
+            case < cases[to] or (case == cases[to] and from < to)
+          }
+        }
+      }
+    }
+  }
+
   // Each outlook is for its own store, with the cases that it was given.
   claim if succeeds {
     every n in 0..stores.size {
