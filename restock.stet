@@ -13,6 +13,8 @@ import ./store { Problem, Store, demand_of, is_first_problem, is_usable }
 export fn demand_before_delivery(store: Store, edit probabilities: [F64]) -> Tail fails Problem {
   spec wanted = demand_of(store, (old probabilities).size)
 
+  claim never panics
+  claim terminates
   claim succeeds == is_usable(store)
   claim if fails problem { is_first_problem(store, problem) }
   claim if fails { identical(probabilities, old probabilities) }
@@ -45,6 +47,8 @@ export fn demand_before_delivery(store: Store, edit probabilities: [F64]) -> Tai
 export fn expected_lost_sales(store: Store, edit lost_sales: [F64]) -> Tail fails Problem {
   spec wanted = demand_of(store, (old lost_sales).size)
 
+  claim never panics
+  claim terminates
   claim succeeds == is_usable(store)
   claim if fails problem { is_first_problem(store, problem) }
   claim if fails { identical(lost_sales, old lost_sales) }
@@ -94,6 +98,9 @@ export fn allocate(stores: [Store], supply: u32, case_size: CaseSize, edit cases
     fails BadStore {
   require cases.size == stores.size, "cases needs one item for each store"
 
+  // An offer checks as it runs that its savings are numbers, and that they never rise.
+  claim never panics except [Shelf.offer]
+  claim terminates
   claim succeeds == every store in stores { is_usable(store) }
   claim if fails { cases == old cases }
   claim if succeeds { result.outlooks.size == stores.size }
