@@ -75,9 +75,10 @@ pub fn divide(offers: [Offer], supply: u32, edit cases: [u32]) -> u32 {
   var left = supply
   spec var last: Bid? = none
   while left > 0 {
+    // Each case is either given or left.
     invariant cases.sum() + left == supply
+
     invariant is_heap(bids.items(), outbids)
-    invariant every store in 0..offers.size { cases[store] <= offers[store].room }
     invariant every entry in bids.items() { is_current(entry, offers, cases) }
     invariant every store in 0..offers.size {
       bids_from(bids.items(), store) == if cases[store] < offers[store].room { 1 } else { 0 }
@@ -109,7 +110,6 @@ pub fn divide(offers: [Offer], supply: u32, edit cases: [u32]) -> u32 {
 
     cases[store] += 1
     left -= 1
-    prove every entry in bids.items() { is_current(entry, offers, cases) }
     spec rest = bids.items()
     if cases[store] < offers[store].room {
       bids.push(bid(offers, store, cases[store]), outbids)

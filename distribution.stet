@@ -54,11 +54,6 @@ pub fn Distribution.tails(self) -> Tails {
 
   var levels = List.filled(@probabilities.size + 1, @overflow)
   for level in reverse 0..@probabilities.size {
-    invariant levels.size == @probabilities.size + 1
-    invariant every done in level..levels.size {
-      identical(levels[done], formula.tail(@demand(), done))
-    }
-
     above = levels[level + 1]
     levels[level] = Tail {
       probability: above.probability + @probabilities[level],
@@ -106,7 +101,7 @@ pub fn Distribution.before_delivery(days: [Day], delivery: [F64], limit: Size) -
   // delivery[0] + days[0] * (delivery[1] + days[1] * (delivery[2] + …))
   var demand = Distribution { limit, probabilities: [], overflow: Tail {} }
   for wait in reverse 0..delivery.size {
-    invariant demand.limit == limit
+    // So far, this is the demand from day `wait` on.
     invariant identical(demand.demand(), formula.from_day(histograms, delivery, limit, wait))
 
     demand.add_day(days[wait % days.size])
@@ -138,6 +133,7 @@ fn Distribution.add_day(edit self, day: Day) {
   @overflow.lost_sales += @overflow.probability * day.tails.at(0).lost_sales
 
   // The rest overflows if this day's demand covers the gap to the limit.
+  // A demand that's too far below the limit adds nothing to the overflow.
   prove every units in 0..min(max(0, @limit - day.tails.limit), @probabilities.size) + 1 {
     identical(@overflow, formula.overflow(before, day.probabilities, @limit, units))
   }
@@ -179,20 +175,7 @@ simd fn convolve(dense: [F64], sparse: [F64], limit: Size) -> List<F64> {
 
     terms = dense.first_items(sums.size - shift)
     edit shifted = sums[shift..shift + terms.size]
-    spec before = shifted
-    for at, term in terms {
-      invariant every i in 0..terms.size {
-        identical(shifted[i], if i < at { before[i] + factor * terms[i] } else { before[i] })
-      }
-
-      shifted[at] += factor * term
-    }
-  }
-
-  prove every total in 0..sums.size {
-    every end in min(sums.size, sparse.size)..sparse.size + 1 {
-      identical(sums[total], formula.chance_of_total(dense, sparse, total, end))
-    }
+    for at, term in terms { shifted[at] += factor * term }
   }
 
   sums

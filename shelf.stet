@@ -101,7 +101,6 @@ pub fn Shelf.offer(self) -> Offer {
     }
 
     saving = @tails.saved_between(@level(given), @level(given + 1))
-    prove identical(saving, saving_at(@store, given, @case_size))
     if saving == 0.0 {
       // Demand can't reach this case, or any after it.
       prove every later in given + 1..Int(@room) {

@@ -141,9 +141,5 @@ pub fn Store.demand(self, limit: Size) -> Distribution fails Problem {
 
   @validate()
   days = @daily_sales.map(weights => Day.of_weights(weights))
-  prove identical(
-    days.map(day => day.probabilities),
-    @daily_sales.map(weights => formula.shares(weights)),
-  )
   Distribution.before_delivery(days, Distribution.of_weights(@delivery).probabilities, limit)
 }

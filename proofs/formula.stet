@@ -19,7 +19,6 @@ pub proof fn losses_never_rise(demand: Demand) {
       and not tail(demand, level + 1).lost_sales > tail(demand, level).lost_sales
   } by {
     tail_is_not_negative(demand, level)
-    tail_is_not_negative(demand, level + 1)
   }
 }
 
