@@ -29,3 +29,5 @@
 - When savings are exactly equal, the store that has been given fewer cases wins, and then the earlier
   one. Savings that differ only by rounding aren't a tie.
 - Results aren't clamped, so rounding can leave a certain event's probability just off 1, either way.
+- A probability that's too small for a float (below about 5e-324) rounds to 0, and one below about
+  1e-308 has fewer digits. There's no other cutoff.

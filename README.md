@@ -52,22 +52,47 @@ core. A store's work grows with its days × bins × shelf limit, and each case p
 heap.
 
 ## What's proved
-For every call that returns:
+These hold for input of any size, as long as memory lasts.
+
+**Allocation,** for every call that returns:
 - The allocated and leftover cases add up to the supply.
 - No store is sent a case that would take it over its shelf limit.
 - No case is left over while a store has room for it.
-- No allocated case saves less than one more would at any store that still has room. That compares
-  the savings as the library computes them. Computing them is only tested.
+- No allocated case saves less than one more would at any store that still has room. Ties go to the
+  store that has been given fewer, and then to the earlier one. A saving here is what the formulas
+  below give for that store's own input, however small it is and however many cases came before.
+
+**The numbers:**
+- Each probability, tail, lost sale, saving and outlook is exactly what the formulas in formula.stet
+  give. Those use every day of the wait with its own histogram, and have no cutoff for a small
+  probability. The proof stops there: the formulas are floating-point sums in the code's own order,
+  and that they're accurate is only tested.
+- `demand_before_delivery` gives no negative probability. `expected_lost_sales` puts no negative loss
+  in your array, and none that rises with more stock. That no result is NaN is only tested.
+
+**Refusals:**
 - A store is refused exactly when its histograms or delivery probabilities are unusable, as NOTES.md
   defines that, and your array is then unchanged.
+- The error names the first bad store, and the kind and place of its first problem. The wording of
+  its message is only tested.
+- Every call ends. None is aborted by a bad index or an overflow, except perhaps in `Shelf.offer`,
+  which has the checks below.
 
-## What's only tested or checked
-- The distributions, tails, lost sales and savings are floating-point arithmetic. They're tested
-  against a model that lists every way the days could go, to a relative error of 1e-12. That includes
-  the rule that an array and its tail hold all of the probability.
-- On small inputs, the allocation is tested against a search of all allocations. The order of ties is
-  tested too.
-- Each allocation checks that no saving is negative or NaN, and that no case saves more than the one
-  before it at the same store. If that or one of the remaining index checks failed, the call would
-  return an `Aborted` error.
-- test/hosts.sh runs the Rust caller and its tests, which include the 20,000 stores.
+## What's checked on every call
+- `allocate` checks that no saving is negative or NaN, and that no case saves more than the one before
+  it at the same store. If that failed, the call would return an `Aborted` error. That it doesn't is
+  only tested, with weights from the smallest float up to 1e301.
+- A case size of 0 and an array of the wrong length are rejected before any work is done.
+
+## What's only tested
+- **Accuracy.** The distributions, tails, lost sales, savings and outlooks are compared with plain
+  models, to a relative error of 1e-12. One lists every way that three days could go. Another walks
+  through waits of up to eight weeks, with up to 31 histograms, and through shorter ones with
+  probabilities as small as 1e-300. Rounding grows with the wait, so a longer one may be less exact.
+- **That an array and its tail hold all of the probability.** That's part of the same comparisons. A
+  lone chance as small as 5e-324 has to come back exactly, and 10,000 days have to add up to within
+  1e-11 of 1.
+- **That no other allocation loses fewer sales.** Small ones are compared with a search of all
+  allocations, and those of hundreds of cases with the model's savings.
+- **The calls from Rust.** test/hosts.sh runs the caller and its tests. Those compare the 20,000
+  stores, and histograms of 1,000 bins, with a plain convolution that's written in Rust.

@@ -132,12 +132,12 @@ fn Distribution.add_day(edit self, day: Day) {
   // Demand that has already overflowed stays there, and all of this day's sales add to its loss.
   @overflow.lost_sales += @overflow.probability * day.tails.at(0).lost_sales
 
-  // The rest overflows if this day's demand covers the gap to the limit.
   // A demand that's too far below the limit adds nothing to the overflow.
   prove every units in 0..min(max(0, @limit - day.tails.limit), @probabilities.size) + 1 {
     identical(@overflow, formula.overflow(before, day.probabilities, @limit, units))
   }
 
+  // The rest overflows if this day's demand covers the gap to the limit.
   for units in max(0, @limit - day.tails.limit)..@probabilities.size {
     invariant identical(
       @overflow,

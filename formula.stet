@@ -1,4 +1,4 @@
-// What the library works out, as formulas for its claims. None of this is ever run.
+// What the library works out, as formulas for its claims. None of this is in the built library.
 //
 // These are floats, so the order of each sum is part of its formula. The proofs show that the code
 // has every term of them, for input of any size. Only the tests show that they're accurate.
