@@ -1,6 +1,6 @@
 //! Inputs of a whole chain's size and beyond. Pass --nocapture to see how long they take.
 use std::time::Instant;
-use stet_restock::{allocate, demand_before_delivery, expected_lost_sales, Store};
+use stet_restock::{allocate, demand_before_delivery, expected_lost_sales, stet, Store};
 
 const CASE_SIZE: u32 = 6;
 
@@ -107,6 +107,27 @@ fn a_large_chain() {
 #[test]
 fn fast_sellers_with_no_shelf_limit() {
     check_allocation(&chain(200, 1_000, u32::MAX), 1_000_000);
+}
+
+#[test]
+fn lists_padded_with_zeros_give_the_same_plan_in_little_memory() {
+    let plain = chain(200, 25, u32::MAX);
+    let mut padded = plain.clone();
+    for store in &mut padded {
+        store.delivery.resize(366, 0.0);
+        for histogram in &mut store.daily_sales {
+            histogram.resize(200, 0.0);
+        }
+    }
+
+    // The padded input is 3 MB. Memory stands in for time here, since it's the same on any machine.
+    let planned = |stores: &[Store]| {
+        let mut cases = vec![0; stores.len()];
+        let limits = stet::Limits::new().memory(16 << 20);
+        let plan = limits.run(|| allocate(stores, 1_000, CASE_SIZE, &mut cases)).unwrap();
+        (cases, plan)
+    };
+    assert_eq!(planned(&plain), planned(&padded));
 }
 
 #[test]
