@@ -84,6 +84,24 @@ test "a week of histograms and a wait of weeks agree with the model" (seed: u64)
   expect_buffers_agree(store_of(forecast), all, rng.below(all.size + 10))
 }
 
+// Each day's work, and the memory that a store keeps, go by the size of this list.
+test "no room is spent on a demand larger than any that's possible" (seed: u64) {
+  var rng = random.new(seed)
+  forecast = model.any_forecast(edit rng)
+  all = model.day_by_day(forecast.histograms, forecast.delivery)
+  largest = all.find_last_where(outcome => outcome.probability > 0.0) else panic("no outcome")
+
+  padded = model.Forecast {
+    histograms: forecast.histograms.map(day => day + List.filled(rng.below(10), 0.0)),
+    delivery: forecast.delivery + List.filled(rng.below(10), 0.0),
+  }
+
+  limit = rng.below(2 * all.size)
+  demand = store_of(padded).demand(limit)
+  expect demand.probabilities.size == min(limit, largest + 1)
+  expect demand == store_of(forecast).demand(limit)
+}
+
 test "each day of a long wait has its own histogram" {
   // The first day always sells 1 unit, the second 2, and so on.
   days = each(7, 30, 365)
