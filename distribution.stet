@@ -35,7 +35,13 @@ pub fn Distribution.of_weights(weights: [F64]) -> Distribution {
   })
 
   whole = weights.sum()
-  probabilities = weights.map(weight => weight / whole)
+  var probabilities = weights.map(weight => weight / whole)
+
+  // Zeros at the end would change no result, but each would lengthen every convolution after it.
+  while probabilities.size > 1 and probabilities[probabilities.size - 1] == 0.0 {
+    _ = probabilities.pop()
+  }
+
   Distribution { limit: probabilities.size, probabilities, overflow: Tail {} }
 }
 

@@ -43,8 +43,24 @@ pub spec fn saved(demand: Demand, low: Int, high: Int) -> F64 {
   saved(demand, low, high - 1) + tail(demand, high).probability
 }
 
-// Weights, scaled to add up to 1.
-pub spec fn shares(weights: [F64]) -> List<F64> { weights.map(weight => weight / weights.sum()) }
+// Weights, scaled to add up to 1, and without the zeros at their end.
+pub spec fn shares(weights: [F64]) -> List<F64> {
+  all = weights.map(weight => weight / weights.sum())
+  all[..unpadded_size(all, all.size)]
+}
+
+// How many chances there are before `end`, up to the last that isn't zero. The first always counts.
+pub spec fn unpadded_size(chances: [F64], end: Size) -> Size {
+  decreases end
+
+  claim min(1, end) <= result <= end
+
+  if 1 < end <= chances.size and chances[end - 1] == 0.0 {
+    unpadded_size(chances, end - 1)
+  } else {
+    end
+  }
+}
 
 // The demand from the start of day `today` until the delivery, with room for the demands below
 // `limit`. Either the delivery comes now, or there's this day's demand and then the rest. It adds
