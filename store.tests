@@ -46,6 +46,11 @@ test "rounding in the delivery probabilities is scaled away" {
   expect store_with([[0.0, 1.0]], [half, half]).demand(4).probabilities == [0.5, 0.5]
 }
 
+test "thirds that were written with six decimals are accepted" {
+  expect refusal(store_with([[1.0]], [0.0, 0.333333, 0.333333, 0.333333])) is none
+  expect refusal(store_with([[1.0]], [0.0, 0.333334, 0.333333, 0.333334])) is none
+}
+
 test "a problem's message names the field" {
   expect "{Problem.no_histograms}" == "daily_sales has no histograms"
   expect "{Problem.bad_weight(1, 2)}" == "daily_sales[1][2] is negative or isn't finite"
