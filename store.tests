@@ -1,3 +1,5 @@
+import random
+
 const nan = 0.0 / 0.0
 
 fn store_with(daily_sales: List<List<F64>>, delivery: List<F64>) -> Store {
@@ -49,6 +51,24 @@ test "rounding in the delivery probabilities is scaled away" {
 test "thirds that were written with six decimals are accepted" {
   expect refusal(store_with([[1.0]], [0.0, 0.333333, 0.333333, 0.333333])) is none
   expect refusal(store_with([[1.0]], [0.0, 0.333334, 0.333333, 0.333334])) is none
+}
+
+test "delivery probabilities are judged by their exact total" (seed: u64) {
+  // The total is counted in whole hundred-millionths, so a millionth is 100 and nothing is rounded.
+  one = 100_000_000
+  off = each(-1, 1) * each(0, 99, 100, 101, 200)
+
+  var rng = random.new(seed)
+  var parts = List<Int>(), left = one + off
+  for days_left in reverse 1..=rng.below(each(5, 400)) {
+    part = rng.below(left / days_left + 1)
+    parts.push(part)
+    left -= part
+  }
+
+  parts.push(left)
+  store = store_with([[1.0]], parts.map(part => F64(part) / F64(one)))
+  expect (refusal(store) is none) == (off.abs() <= 100)
 }
 
 test "a problem's message names the field" {
