@@ -21,7 +21,8 @@
   lost, and doesn't wait for the delivery. Every store's sales are worth the same.
 - A store is unusable if it has no histogram, if a weight or a probability is negative, infinite or
   NaN, if a histogram doesn't add up to a finite number above 0, or if its delivery probabilities
-  aren't within a millionth of adding up to 1. A smaller difference is scaled away.
+  aren't within a millionth of adding up to 1, with a billionth more allowed for rounding. A
+  difference that's accepted is scaled away.
 - One unusable store fails the whole allocation, even if it has no room. The first such store is
   named, with its first problem: the histograms are checked in order, and then the delivery.
 - A case size of 0, or an allocation array of the wrong length, is rejected as `InvalidArgument`.

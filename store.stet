@@ -42,13 +42,14 @@ pub Problem is Shown {
   }
 }
 
-// This leaves room for probabilities that were once 32-bit floats.
-const delivery_tolerance = 1e-6
+// A millionth leaves room for probabilities that were once 32-bit floats. The billionth on top is
+// for the rounding of their sum, which could take a total such as 0.999999 just out of range.
+const delivery_tolerance = 1.001e-6
 
 pub spec fn is_usable(store: Store) -> Bool {
   are_histograms(store.daily_sales)
     and are_weights(store.delivery)
-    and (store.delivery.sum() - 1.0).abs() <= 1e-6
+    and (store.delivery.sum() - 1.0).abs() <= 1.001e-6
 }
 
 spec fn are_histograms(days: [List<F64>]) -> Bool {
