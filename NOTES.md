@@ -1,6 +1,21 @@
 # Notes
 
 ## Open questions
+- **Should savings that differ only by rounding count as a tie?** Here they don't. So when supply is
+  so short that every case is sure to sell, rounding decides who gets it, and some stores get nothing.
+  Three empty stores that each sell 6 or 7 units a day for five days can get 1, 0 and 5 cases of 6,
+  where a tie would give 2 each. The expected sales are the same either way. Comparing savings to
+  about nine digits would spread the cases, and each would then go to the best store only to within
+  those digits.
+- **Should a histogram of probabilities that's been cut short be refused?** Here any histogram is
+  scaled to add up to 1, since it may hold counts of days. So `[0.5, 0.3]` is read as 62.5% and 37.5%
+  with no warning, and if the missing 20% were large sales, the store's demand is understated. To
+  refuse it, the job would have to say whether it's passing counts or probabilities.
+- **Should a probability be capped at 1?** Here it isn't, so a shortage that's certain often comes
+  back as a number like 1.0000000000000002, which a job's own range check would reject.
+- **Is a millionth enough room for the delivery probabilities?** Six days at 0.166667 add up to
+  1.000002, and that store fails the whole allocation. More room would accept such rounded figures,
+  but would also scale away a small chance of a late delivery that had been left off the list.
 - **Should a case that saves nothing be sent?** The spec gives each case to an eligible store, and
   doesn't define "eligible". Here it means that the shelf has room for a whole case. So when supply
   is plentiful, shelves are filled even past any possible demand. To keep a store out, the job sets
@@ -30,5 +45,5 @@
 - When savings are exactly equal, the store that has been given fewer cases wins, and then the earlier
   one. Savings that differ only by rounding aren't a tie.
 - Results aren't clamped, so rounding can leave a certain event's probability just off 1, either way.
-- A probability that's too small for a float (below about 5e-324) rounds to 0, and one below about
-  1e-308 has fewer digits. There's no other cutoff.
+- A probability that's too small for a float (below about 5e-324) comes back as 0, or as one of the
+  smallest floats. One below about 1e-308 has fewer digits. There's no other cutoff.

@@ -40,7 +40,8 @@ fn main() -> Result<(), Box<dyn std::error::Error>> {
 | `expected_lost_sales(&store, &mut lost_sales)` | The expected lost sales with 0, 1, 2… units in stock | A `Tail` |
 
 - `daily_sales` has a histogram for each day, starting today, and they repeat. Give one if all days
-  are alike, or seven for a week. The weights may be counts of days or probabilities.
+  are alike, or seven for a week. The weights may be counts of days or probabilities. Each histogram
+  is scaled to add up to 1, so don't cut off its largest sales.
 - `delivery[n]` is the probability that the next delivery comes after exactly n days of sales.
 - `supply` is in cases. Sales, `stock` and `shelf_limit` are in single units.
 - A `Tail` is what lies beyond your array's end: the probability that demand is at least the array's
@@ -49,7 +50,9 @@ fn main() -> Result<(), Box<dyn std::error::Error>> {
 
 20,000 stores, with a week of 25-bin histograms and waits of up to 28 days, take about 0.3 s on one
 core. A store's work grows with its days × bins × shelf limit, and each case placed is one step of a
-heap.
+heap. Zeros at the end of a histogram or of `delivery` don't count as bins or days. A store also keeps
+about 16 bytes for each unit that its shelf could hold and its demand could reach, so give real shelf
+limits if some sales are in the thousands.
 
 ## What's proved
 These hold for input of any size, as long as memory lasts.
@@ -58,9 +61,11 @@ These hold for input of any size, as long as memory lasts.
 - The allocated and leftover cases add up to the supply.
 - No store is sent a case that would take it over its shelf limit.
 - No case is left over while a store has room for it.
-- No allocated case saves less than one more would at any store that still has room. Ties go to the
-  store that has been given fewer, and then to the earlier one. A saving here is what the formulas
-  below give for that store's own input, however small it is and however many cases came before.
+- No allocated case saves less than one more would at any store that still has room. A saving here is
+  what the formulas below give for that store's own input.
+- If two savings are the very same float, the store that has been given fewer wins, and then the
+  earlier one. That doesn't promise an even spread: among stores that are all sure to sell a case,
+  rounding usually decides, and some may get nothing.
 
 **The numbers:**
 - Each probability, tail, lost sale, saving and outlook is exactly what the formulas in formula.stet
@@ -68,7 +73,8 @@ These hold for input of any size, as long as memory lasts.
   probability. The proof stops there: the formulas are floating-point sums in the code's own order,
   and that they're accurate is only tested.
 - `demand_before_delivery` gives no negative probability. `expected_lost_sales` puts no negative loss
-  in your array, and none that rises with more stock. That no result is NaN is only tested.
+  in your array, and none that rises with more stock. That no result is NaN is only tested, and
+  rounding can leave a probability just above 1.
 
 **Refusals:**
 - A store is refused exactly when its histograms or delivery probabilities are unusable, as NOTES.md
@@ -94,5 +100,8 @@ These hold for input of any size, as long as memory lasts.
   1e-11 of 1.
 - **That no other allocation loses fewer sales.** Small ones are compared with a search of all
   allocations, and those of hundreds of cases with the model's savings.
+- **That zeros at the end of a list change no result,** and don't lengthen the convolutions.
+- **That delivery probabilities a millionth from 1 are accepted,** however their sum rounds. That's
+  tried with up to 400 days.
 - **The calls from Rust.** test/hosts.sh runs the caller and its tests. Those compare the 20,000
   stores, and histograms of 1,000 bins, with a plain convolution that's written in Rust.
