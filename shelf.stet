@@ -96,6 +96,8 @@ pub fn Shelf.offer(self) -> Offer {
   var savings = List<Saving>()
   for given in 0..@room {
     invariant savings.size == given
+
+    // Each case before this one is in the list, at what the formula says it saves.
     invariant every earlier in 0..savings.size {
       savings[earlier] == saving_at(@store, earlier, @case_size)
     }
