@@ -315,3 +315,37 @@ test "rare sales and rare delays agree with the model" (
   all = model.day_by_day(forecast.histograms, forecast.delivery)
   expect_buffers_agree(store_of(forecast), all, size)
 }
+
+// Each store sells 10 units or more on every day, and has at least two days to wait.
+fn sure_sellers() -> List<Store> {
+  tops: List<List<F64>> = [[1.0, 1.0, 1.0], [1.0, 2.0, 4.0], [3.0, 3.0, 1.0], [5.0, 1.0, 3.0, 2.0]]
+  tops.map(top => Store {
+    daily_sales: [List.filled(10, 0.0) + top],
+    delivery: [0.0, 0.0, 0.1, 0.2, 0.7],
+    shelf_limit: 24,
+    stock: 0,
+  })
+}
+
+test "cases that are sure to sell are spread evenly" {
+  expect allocated(sure_sellers(), 4, 4) == ([1, 1, 1, 1], 0)
+  expect allocated(sure_sellers(), 6, 4) == ([2, 2, 1, 1], 0)
+}
+
+test "sure cases that a shelf has no room for are spread among the other stores" {
+  var stores = sure_sellers()
+  stores[0].shelf_limit = 4
+  expect allocated(stores, 9, 4) == ([1, 3, 3, 2], 0)
+}
+
+test "cases that are all but sure to sell are spread evenly" {
+  tops: List<List<F64>> = [[30.0, 30.0, 30.0], [10.0, 20.0, 40.0], [30.0, 30.0, 10.0]]
+  stores = tops.map(top => Store {
+    daily_sales: [[1.0] + List.filled(9, 0.0) + top],
+    delivery: List.filled(12, 0.0) + [0.1, 0.2, 0.7],
+    shelf_limit: 24,
+    stock: 0,
+  })
+
+  expect allocated(stores, 3, 4) == ([1, 1, 1], 0)
+}
