@@ -5,7 +5,7 @@ import math
 import ./auction
 import ./distribution { Tail }
 import ./formula
-import ./shelf { CaseSize, Outlook, Shelf, fits, outlook_at, saving_at }
+import ./shelf { CaseSize, Outlook, Shelf, fits, is_sure_to_sell, outlook_at, saving_at }
 import ./store { Problem, Store, demand_of, is_first_problem, is_usable }
 
 // Sets `probabilities[n]` to the probability that demand before the next delivery is exactly n
@@ -147,6 +147,21 @@ export fn allocate(stores: [Store], supply: u32, case_size: CaseSize, edit cases
           if fits(stores[to], cases[to] + 1, case_size)
               and saving_at(stores[from], case, case_size)
                 == saving_at(stores[to], cases[to], case_size) {
+            case < cases[to] or (case == cases[to] and from < to)
+          }
+        }
+      }
+    }
+  }
+
+  // **Cases that are sure to sell are dealt out in turn,** as far as the shelves allow.
+  claim if succeeds {
+    every from in 0..stores.size {
+      every to in 0..stores.size {
+        every case in 0..Int(cases[from]) {
+          if fits(stores[to], cases[to] + 1, case_size)
+              and is_sure_to_sell(stores[from], case, case_size)
+              and is_sure_to_sell(stores[to], cases[to], case_size) {
             case < cases[to] or (case == cases[to] and from < to)
           }
         }

@@ -349,3 +349,33 @@ test "cases that are all but sure to sell are spread evenly" {
 
   expect allocated(stores, 3, 4) == ([1, 1, 1], 0)
 }
+
+// Any store that sells out its shelf on the first day, except perhaps for a chance that's too small
+// for nine digits to show.
+fn any_sure_seller(edit rng: random.Rng, case_size: CaseSize) -> Store {
+  forecast = model.any_forecast(edit rng)
+  var store = store_of(forecast, u32(rng.below(20)), u32(rng.below(20 + 5 * case_size)))
+  store.delivery.insert(0, 0.0)
+  store.daily_sales[0] = List.filled(store.shelf_limit, 0.0) + forecast.histograms[0]
+  if rng.below(2) == 0 { store.daily_sales[0][0] += F64(0.1).powi(10 + rng.below(10)) }
+  store
+}
+
+test "stores that are sure to sell take turns, whatever their forecasts" (seed: u64) {
+  var rng = random.new(seed)
+  case_size = CaseSize(1 + rng.below(if rng.below(4) == 0 { 300 } else { 12 }))
+  stores = List.filled_by(2 + rng.below(5), _ => any_sure_seller(edit rng, case_size))
+  supply = u32(rng.below(3 * stores.size))
+
+  var dealt = List.filled(stores.size, u32(0)), left = supply
+  for round in 1..=supply {
+    for n, store in stores {
+      if left > 0 and store.stock + round * case_size <= store.shelf_limit {
+        dealt[n] += 1
+        left -= 1
+      }
+    }
+  }
+
+  expect allocated(stores, supply, case_size) == (dealt, left)
+}

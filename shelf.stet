@@ -47,6 +47,11 @@ pub spec fn saving_at(store: Store, given: Int, case_size: CaseSize) -> F64 {
   formula.saved(shelf_demand(store, case_size), stock, stock + case_size)
 }
 
+// Whether that case is sure to sell, or falls short of it by no more than a billionth.
+pub spec fn is_sure_to_sell(store: Store, given: Int, case_size: CaseSize) -> Bool {
+  saving_at(store, given, case_size) >= 0.999999999 * F64(case_size)
+}
+
 pub spec fn outlook_at(store: Store, cases: Int, case_size: CaseSize) -> Outlook {
   demand = shelf_demand(store, case_size)
   stock = store.stock + cases * case_size
