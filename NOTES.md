@@ -1,12 +1,6 @@
 # Notes
 
 ## Open questions
-- **Should savings that differ only by rounding count as a tie?** Here they don't. So when supply is
-  so short that every case is sure to sell, rounding decides who gets it, and some stores get nothing.
-  Three empty stores that each sell 6 or 7 units a day for five days can get 1, 0 and 5 cases of 6,
-  where a tie would give 2 each. The expected sales are the same either way. Comparing savings to
-  about nine digits would spread the cases, and each would then go to the best store only to within
-  those digits.
 - **Should a histogram of probabilities that's been cut short be refused?** Here any histogram is
   scaled to add up to 1, since it may hold counts of days. So `[0.5, 0.3]` is read as 62.5% and 37.5%
   with no warning, and if the missing 20% were large sales, the store's demand is understated. To
@@ -26,10 +20,13 @@
 ## Rules that must always hold
 1. No case is lost or invented: the allocated and leftover cases add up to the supply.
 2. No store is sent a case that would take it over its shelf limit.
-3. Each case goes to the store with room where it saves the most expected sales.
+3. Each case goes to the store with room where it saves the most expected sales, to about nine
+   digits. None goes where it saves less, by more than one part in a hundred million, than it would
+   at another store with room. That holds however small the savings are.
 4. No case is left over while some store has room for it.
 5. Probability beyond a buffer's end is reported, and still counts toward lost sales.
 6. Bad input is refused, and the job's arrays are then left as they were.
+7. Stores that are equally sure to sell a case share the supply evenly, as far as their shelves allow.
 
 ## Other rules
 - Days are independent of each other and of the delivery time. Demand that finds an empty shelf is
@@ -42,8 +39,6 @@
   named, with its first problem: the histograms are checked in order, and then the delivery.
 - A case size of 0, or an allocation array of the wrong length, is rejected as `InvalidArgument`.
 - A store that's already over its shelf limit is accepted, and gets nothing.
-- When savings are exactly equal, the store that has been given fewer cases wins, and then the earlier
-  one. Savings that differ only by rounding aren't a tie.
 - Results aren't clamped, so rounding can leave a certain event's probability just off 1, either way.
 - A probability that's too small for a float (below about 5e-324) comes back as 0, or as one of the
   smallest floats. One below about 1e-308 has fewer digits. There's no other cutoff.

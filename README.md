@@ -48,6 +48,12 @@ fn main() -> Result<(), Box<dyn std::error::Error>> {
   length, and the expected demand above that length. A short array costs no accuracy.
 - Bad input is an `Err` that names the field, and from `allocate` the store.
 
+**Ties.** Savings are compared to about nine digits. One that's within a billionth of the whole case
+counts as the whole case, and any other is rounded to 30 significant bits. Those that are then equal
+tie: the store that has been given fewer cases wins, and then the earlier one. So cases that are sure
+to sell are dealt out in turn, and a tiny saving still beats none. Two savings that aren't sure can be
+very close and still round apart. The lost sales that you get back keep all their digits.
+
 20,000 stores, with a week of 25-bin histograms and waits of up to 28 days, take about 0.3 s on one
 core. A store's work grows with its days × bins × shelf limit, and each case placed is one step of a
 heap. Zeros at the end of a histogram or of `delivery` don't count as bins or days. A store also keeps
@@ -61,11 +67,15 @@ These hold for input of any size, as long as memory lasts.
 - The allocated and leftover cases add up to the supply.
 - No store is sent a case that would take it over its shelf limit.
 - No case is left over while a store has room for it.
-- No allocated case saves less than one more would at any store that still has room. A saving here is
-  what the formulas below give for that store's own input.
-- If two savings are the very same float, the store that has been given fewer wins, and then the
-  earlier one. That doesn't promise an even spread: among stores that are all sure to sell a case,
-  rounding usually decides, and some may get nothing.
+- No allocated case saves less than one more would at any store that still has room, once both
+  savings are rounded as above. A saving here is what the formulas below give for that store's own
+  input.
+- Without that rounding, it saves less by at most one part in a hundred million, plus 1e-50. Here a
+  sum that comes to more than the whole case counts as the whole case. That the 1e-50 isn't needed is
+  only tested.
+- If two rounded savings are equal, the store that has been given fewer wins, and then the earlier one.
+- Cases whose savings are within a billionth of the whole case are dealt out in that order, as far as
+  the shelves allow. That a sure case's saving comes out so close is only tested.
 
 **The numbers:**
 - Each probability, tail, lost sale, saving and outlook is exactly what the formulas in formula.stet
@@ -85,9 +95,9 @@ These hold for input of any size, as long as memory lasts.
   which has the checks below.
 
 ## What's checked on every call
-- `allocate` checks that no saving is negative or NaN, and that no case saves more than the one before
-  it at the same store. If that failed, the call would return an `Aborted` error. That it doesn't is
-  only tested, with weights from the smallest float up to 1e301.
+- `allocate` checks that no saving is negative or NaN, and that no case's rounded saving is more than
+  the one before it at the same store. If that failed, the call would return an `Aborted` error. That
+  it doesn't is only tested, with weights from the smallest float up to 1e301.
 - A case size of 0 and an array of the wrong length are rejected before any work is done.
 
 ## What's only tested
@@ -99,7 +109,9 @@ These hold for input of any size, as long as memory lasts.
   lone chance as small as 5e-324 has to come back exactly, and 10,000 days have to add up to within
   1e-11 of 1.
 - **That no other allocation loses fewer sales.** Small ones are compared with a search of all
-  allocations, and those of hundreds of cases with the model's savings.
+  allocations, and those of hundreds of cases with the model's savings, to two billionths.
+- **That savings are rounded to exactly 30 bits,** and that those a hundred-millionth apart never tie,
+  at every scale down to the smallest float.
 - **That zeros at the end of a list change no result,** and don't lengthen the convolutions.
 - **That delivery probabilities a millionth from 1 are accepted,** however their sum rounds. That's
   tried with up to 400 days.

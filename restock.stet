@@ -5,7 +5,10 @@ import math
 import ./auction
 import ./distribution { Tail }
 import ./formula
-import ./shelf { CaseSize, Outlook, Shelf, fits, is_sure_to_sell, outlook_at, saving_at }
+import ./shelf {
+  CaseSize, Outlook, Shelf, bid_at, fits, is_clearly_less, is_sure_to_sell, outlook_at,
+  rounding_keeps_apart, saving_at,
+}
 import ./store { Problem, Store, demand_of, is_first_problem, is_usable }
 
 // Sets `probabilities[n]` to the probability that demand before the next delivery is exactly n
@@ -93,7 +96,8 @@ BadStore is Shown {
 }
 
 // Divides `supply` cases of `case_size` units among the stores, and sets `cases[n]` to the number
-// for `stores[n]`. Each goes to the store with room where it saves the most expected sales.
+// for `stores[n]`. Each goes to the store with room where it saves the most expected sales, to
+// about nine digits. A tie goes to the store that has been given fewer, and then the earlier one.
 export fn allocate(stores: [Store], supply: u32, case_size: CaseSize, edit cases: [u32]) -> Plan
     fails BadStore {
   require cases.size == stores.size, "cases needs one item for each store"
@@ -126,27 +130,51 @@ export fn allocate(stores: [Store], supply: u32, case_size: CaseSize, edit cases
     every n in 0..stores.size { not fits(stores[n], cases[n] + 1, case_size) }
   }
 
-  // **Best use.** No case would have saved more at a store that still has room.
+  // **Best use.** No case would have saved more at a store that still has room, once the savings
+  // are rounded.
   claim if succeeds {
     every from in 0..stores.size {
       every to in 0..stores.size {
         every case in 0..Int(cases[from]) {
           if fits(stores[to], cases[to] + 1, case_size) {
-            saving_at(stores[from], case, case_size) >= saving_at(stores[to], cases[to], case_size)
+            bid_at(stores[from], case, case_size) >= bid_at(stores[to], cases[to], case_size)
           }
         }
       }
     }
   }
 
-  // Of cases that save the same, the store that had fewer came first, and then the earlier store.
+  // However they're rounded, that costs no case more than one part in a hundred million.
+  claim if succeeds {
+    every from in 0..stores.size {
+      every to in 0..stores.size {
+        every case in 0..Int(cases[from]) {
+          if fits(stores[to], cases[to] + 1, case_size) {
+            not is_clearly_less(
+              saving_at(stores[from], case, case_size),
+              saving_at(stores[to], cases[to], case_size),
+              case_size,
+            )
+          }
+        }
+      }
+    }
+  } by {
+    rounding_keeps_apart(
+      saving_at(stores[from], case, case_size),
+      saving_at(stores[to], cases[to], case_size),
+      case_size,
+    )
+  }
+
+  // Of cases that tie, the store that had fewer came first, and then the earlier store.
   claim if succeeds {
     every from in 0..stores.size {
       every to in 0..stores.size {
         every case in 0..Int(cases[from]) {
           if fits(stores[to], cases[to] + 1, case_size)
-              and saving_at(stores[from], case, case_size)
-                == saving_at(stores[to], cases[to], case_size) {
+              and bid_at(stores[from], case, case_size)
+                == bid_at(stores[to], cases[to], case_size) {
             case < cases[to] or (case == cases[to] and from < to)
           }
         }

@@ -233,7 +233,8 @@ test "no case of hundreds would save more elsewhere, by the model's savings" (se
     }
   }
 
-  expect worst_given >= best_refused or model.is_close(worst_given, best_refused)
+  // Savings that tie are less than two billionths apart.
+  expect worst_given >= best_refused * (1.0 - 2e-9)
 }
 
 test "the smallest saving comes before none at all" {
@@ -378,4 +379,35 @@ test "stores that are sure to sell take turns, whatever their forecasts" (seed: 
   }
 
   expect allocated(stores, supply, case_size) == (dealt, left)
+}
+
+fn one_day_of(sales: List<F64>, shelf_limit: u32 = 5) -> Store {
+  Store { daily_sales: [sales], delivery: certain(1), shelf_limit, stock: 0 }
+}
+
+test "savings that differ within nine digits aren't a tie" {
+  expect allocated([one_day_of([0.5, 0.5]), one_day_of([0.4999999, 0.5000001])], 1, 1)
+    == ([0, 1], 0)
+  expect allocated([one_day_of([1.0, 1e-20]), one_day_of([1.0, 2e-20])], 1, 1) == ([0, 1], 0)
+  expect allocated([one_day_of([1.0]), one_day_of([1.0, 1e-300])], 1, 1) == ([0, 1], 0)
+}
+
+test "a saving of any size loses to one that's a hundred-millionth more" (seed: u64) {
+  var rng = random.new(seed)
+  case_size = each(1, 6, u32.max_value())
+  for exponent in -1075..=-1 {
+    less = rng.float().ldexp(exponent)
+    more = (less * 1.00000001).nextafter(1.0)
+    stores = [less, more].map(chance => one_day_of([1.0 - chance, chance], case_size))
+    expect allocated(stores, 1, case_size) == ([0, 1], 0)
+  }
+
+  stores = [one_day_of([1.01e-8, 1.0]), one_day_of([0.0, 1.0])]
+  expect allocated(stores, 1, 1) == ([0, 1], 0)
+}
+
+test "savings that differ only in their last digits tie, though neither is sure" {
+  chance = each(0.3, 0.5, 1e-20, 1e-300)
+  stores = [chance, chance * (1.0 + 1e-14)].map(each_chance => one_day_of([1.0, each_chance]))
+  expect allocated(stores, 1, 1) == ([1, 0], 0)
 }

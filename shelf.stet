@@ -43,13 +43,31 @@ spec fn shelf_demand(store: Store, case_size: CaseSize) -> Demand {
 
 // The expected sales that one more case saves at a store that has been given `given` of them.
 pub spec fn saving_at(store: Store, given: Int, case_size: CaseSize) -> F64 {
+  claim if is_usable(store) { not result < 0.0 }
+
+  demand = shelf_demand(store, case_size)
   stock = store.stock + given * case_size
-  formula.saved(shelf_demand(store, case_size), stock, stock + case_size)
+  if is_usable(store) {
+    proof formula.saved_is_not_negative(demand, stock, stock + case_size)
+  }
+
+  formula.saved(demand, stock, stock + case_size)
 }
 
 // Whether that case is sure to sell, or falls short of it by no more than a billionth.
 pub spec fn is_sure_to_sell(store: Store, given: Int, case_size: CaseSize) -> Bool {
   saving_at(store, given, case_size) >= 0.999999999 * F64(case_size)
+}
+
+// That case's saving as it's compared with others.
+pub spec fn bid_at(store: Store, given: Int, case_size: CaseSize) -> F64 {
+  rounded(saving_at(store, given, case_size), case_size)
+}
+
+// Whether one saving is less than another by more than one part in a hundred million. No case saves
+// more than it holds, whatever its sum comes to. The prover can't follow rounding below 1e-50.
+pub spec fn is_clearly_less(saving: F64, other: F64, case_size: CaseSize) -> Bool {
+  saving * 1.00000001 + 1e-50 < min(other, F64(case_size))
 }
 
 pub spec fn outlook_at(store: Store, cases: Int, case_size: CaseSize) -> Outlook {
@@ -90,24 +108,47 @@ fn Shelf.level(self, cases: u32) -> Size {
   Int(@stock) + Int(cases) * Int(@case_size)
 }
 
+fn Shelf.saving(self, given: u32) -> F64 {
+  require given < @room
+
+  @tails.saved_between(@level(given), @level(given + 1))
+}
+
+// A saving to about nine digits, so that the last digits of a sum don't decide who gets a case.
+fn rounded(saving: F64, case_size: CaseSize) -> F64 {
+  // Rounding alone would split the sure cases of a size that's halfway between two results.
+  if saving >= 0.999999999 * F64(case_size) { return F64(case_size) }
+
+  // This is Veltkamp's split: a factor of 2^23 + 1 leaves the nearest number with 53 - 23 = 30
+  // significant bits. Unlike a mask on the bits, it keeps the smallest floats apart, and above 0.
+  scaled = saving * 8_388_609.0
+  scaled - (scaled - saving)
+}
+
+// Rounding never makes a tie of savings that clearly differ, or swaps them.
+pub proof fn rounding_keeps_apart(less: F64, more: F64, case_size: CaseSize) {
+  claim if less >= 0.0 and is_clearly_less(less, more, case_size) {
+    rounded(less, case_size) < rounded(more, case_size)
+  }
+}
+
 pub fn Shelf.offer(self) -> Offer {
   claim result.room == @room
 
-  // Every case that fits is offered at what it saves, however many there are and however little.
-  claim every given in 0..Int(@room) {
-    result.saving(given) == saving_at(@store, given, @case_size)
-  }
+  // Every case that fits is offered at its rounded saving, however many there are and however
+  // small.
+  claim every given in 0..Int(@room) { result.saving(given) == bid_at(@store, given, @case_size) }
 
   var savings = List<Saving>()
   for given in 0..@room {
     invariant savings.size == given
 
-    // Each case before this one is in the list, at what the formula says it saves.
+    // Each case before this one is in the list, at the formula's saving, rounded.
     invariant every earlier in 0..savings.size {
-      savings[earlier] == saving_at(@store, earlier, @case_size)
+      savings[earlier] == bid_at(@store, earlier, @case_size)
     }
 
-    saving = @tails.saved_between(@level(given), @level(given + 1))
+    saving = @saving(given)
     if saving == 0.0 {
       // Demand can't reach this case, or any after it.
       prove every later in given + 1..Int(@room) {
@@ -126,7 +167,7 @@ pub fn Shelf.offer(self) -> Offer {
       break
     }
 
-    savings.push(saving)
+    savings.push(rounded(saving, @case_size))
   }
 
   // allow(slow-guard): one pass over the savings costs less than working them out did.

@@ -43,10 +43,12 @@ test "every case that fits is offered at what the model says it saves" (seed: u6
   }
 
   case_size = CaseSize(1 + rng.below(if rng.below(2) == 0 { 3 } else { 60 }))
-  offer = Shelf.of(store, case_size).offer()
+  drawn = Shelf.of(store, case_size)
+  offer = drawn.offer()
   for given in 0..Int(offer.room) {
     saving = model.saving(all, store.stock + given * case_size, case_size)
-    expect model.is_close(offer.saving(given), saving)
+    expect model.is_close(drawn.saving(u32(given)), saving)
+    expect offer.saving(given) == rounded(drawn.saving(u32(given)), case_size)
   }
 }
 
@@ -62,4 +64,29 @@ test "an offer goes on until the savings are too small for a float" {
 
   expect Shelf.of(store, 1).offer()
     == Offer { room: 2000, savings: halves.map(half => Saving(half)) }
+}
+
+test "a sure case is rounded to the whole case, at any size" (drawn: CaseSize) {
+  // The odd sizes above 2^30 are halfway between two numbers of 30 bits.
+  case_size = each(drawn, 1, 6, 1_000_000_005, (1 << 30) + 1, (1 << 31) + 2, u32.max_value())
+  error = each(-9e-10, -1e-12, -2e-16, 0.0, 3e-16, 1e-12, 1e-6)
+  expect rounded(F64(case_size) * (1.0 + error), case_size) == F64(case_size)
+}
+
+test "any other saving is rounded to the nearest number of 30 bits" (seed: u64) {
+  var rng = random.new(seed)
+  for exponent in -1073..=31 {
+    saving = (0.5 + rng.float() / 2.0).ldexp(exponent)
+
+    // Both are counted in units of the saving's 30th bit.
+    shift = 30 - saving.frexp().1
+    units = rounded(saving, u32.max_value()).ldexp(shift)
+    expect units == units.round() and (units - saving.ldexp(shift)).abs() <= 0.5
+  }
+}
+
+// An offer would panic if rounding made a later case look better than an earlier one.
+test "rounding keeps savings in order, on both sides of a whole case" (case_size: CaseSize) {
+  savings = List.filled_by(400, step => F64(case_size) * (1.0 + F64(step - 300) * 2e-11))
+  expect savings.map(saving => rounded(saving, case_size)).is_sorted()
 }

@@ -82,7 +82,7 @@ proof fn stays_out_of_reach(demand: Demand, level: Int, higher: Int) {
   if level < higher { stays_out_of_reach(demand, level + 1, higher) }
 }
 
-proof fn saved_is_not_negative(demand: Demand, low: Int, high: Int) {
+pub proof fn saved_is_not_negative(demand: Demand, low: Int, high: Int) {
   require has_no_negatives(demand)
   decreases high - low
 
