@@ -411,3 +411,27 @@ test "savings that differ only in their last digits tie, though neither is sure"
   stores = [chance, chance * (1.0 + 1e-14)].map(each_chance => one_day_of([1.0, each_chance]))
   expect allocated(stores, 1, 1) == ([1, 0], 0)
 }
+
+fn expect_certain(probability: F64) { expect 1.0 - 1e-12 <= probability <= 1.0 }
+
+// These delivery probabilities add up to just over 1 once they're scaled.
+fn soon(sales: List<F64>) -> Store {
+  Store { daily_sales: [sales], delivery: [0.0, 0.6, 0.3, 0.1], shelf_limit: 24, stock: 0 }
+}
+
+test "a certain shortage has a probability of at most 1" {
+  var cases = List.filled(1, u32(99))
+  expect_certain(allocate([soon(certain(1))], 0, 1, edit cases).outlooks[0].shortage_probability)
+}
+
+test "a tail that's certain has a probability of at most 1" {
+  var buffer = List.filled(each(0, 1), 7.0)
+  expect_certain(demand_before_delivery(soon(certain(1)), edit buffer).probability)
+  expect_certain(expected_lost_sales(soon(certain(1)), edit buffer).probability)
+}
+
+test "a demand that's certain has a probability of at most 1" {
+  var buffer = List.filled(1, 7.0)
+  _ = demand_before_delivery(soon(certain(0)), edit buffer)
+  expect_certain(buffer[0])
+}
