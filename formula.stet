@@ -21,6 +21,9 @@ pub spec fn none_negative(chances: [F64]) -> Bool {
 
 pub spec fn is_negative(part: Tail) -> Bool { part.probability < 0.0 or part.lost_sales < 0.0 }
 
+// This allows NaN too.
+pub spec fn is_probability(chance: F64) -> Bool { not chance < 0.0 and not chance > 1.0 }
+
 // The chance that demand reaches a level, and the expected demand above that level.
 pub spec fn tail(demand: Demand, level: Int) -> Tail {
   decreases demand.probabilities.size - level

@@ -28,9 +28,13 @@ export fn demand_before_delivery(store: Store, edit probabilities: [F64]) -> Tai
     }
   }
 
-  // No probability is negative.
+  // **No probability is below 0 or above 1,** and no loss is negative.
   claim if succeeds {
-    formula.none_negative(probabilities) and not formula.is_negative(result)
+    every chance in probabilities { formula.is_probability(chance) }
+  }
+
+  claim if succeeds {
+    formula.is_probability(result.probability) and not result.lost_sales < 0.0
   }
 
   // **Nothing is discarded.**
@@ -61,6 +65,9 @@ export fn expected_lost_sales(store: Store, edit lost_sales: [F64]) -> Tail fail
       identical(lost_sales[level], formula.tail(wanted, level).lost_sales)
     }
   }
+
+  // **No probability is below 0 or above 1.**
+  claim if succeeds { formula.is_probability(result.probability) }
 
   // More stock never loses more sales, and no loss is negative. The tested claim rules out NaN too.
   claim if succeeds {
@@ -202,6 +209,11 @@ export fn allocate(stores: [Store], supply: u32, case_size: CaseSize, edit cases
     every n in 0..stores.size {
       identical(result.outlooks[n], outlook_at(stores[n], cases[n], case_size))
     }
+  }
+
+  // **No probability is below 0 or above 1.**
+  claim if succeeds {
+    every outlook in result.outlooks { formula.is_probability(outlook.shortage_probability) }
   }
 
   var shelves = List<Shelf>()
