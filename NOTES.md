@@ -5,8 +5,6 @@
   scaled to add up to 1, since it may hold counts of days. So `[0.5, 0.3]` is read as 62.5% and 37.5%
   with no warning, and if the missing 20% were large sales, the store's demand is understated. To
   refuse it, the job would have to say whether it's passing counts or probabilities.
-- **Should a probability be capped at 1?** Here it isn't, so a shortage that's certain often comes
-  back as a number like 1.0000000000000002, which a job's own range check would reject.
 - **Is a millionth enough room for the delivery probabilities?** Six days at 0.166667 add up to
   1.000002, and that store fails the whole allocation. More room would accept such rounded figures,
   but would also scale away a small chance of a late delivery that had been left off the list.
@@ -27,6 +25,7 @@
 5. Probability beyond a buffer's end is reported, and still counts toward lost sales.
 6. Bad input is refused, and the job's arrays are then left as they were.
 7. Stores that are equally sure to sell a case share the supply evenly, as far as their shelves allow.
+8. No probability that the job gets back is below 0 or above 1.
 
 ## Other rules
 - Days are independent of each other and of the delivery time. Demand that finds an empty shelf is
@@ -39,6 +38,6 @@
   named, with its first problem: the histograms are checked in order, and then the delivery.
 - A case size of 0, or an allocation array of the wrong length, is rejected as `InvalidArgument`.
 - A store that's already over its shelf limit is accepted, and gets nothing.
-- Results aren't clamped, so rounding can leave a certain event's probability just off 1, either way.
+- Rounding can leave a certain event's probability just under 1.
 - A probability that's too small for a float (below about 5e-324) comes back as 0, or as one of the
   smallest floats. One below about 1e-308 has fewer digits. There's no other cutoff.

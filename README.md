@@ -79,12 +79,12 @@ These hold for input of any size, as long as memory lasts.
 
 **The numbers:**
 - Each probability, tail, lost sale, saving and outlook is exactly what the formulas in formula.stet
-  give. Those use every day of the wait with its own histogram, and have no cutoff for a small
-  probability. The proof stops there: the formulas are floating-point sums in the code's own order,
-  and that they're accurate is only tested.
-- `demand_before_delivery` gives no negative probability. `expected_lost_sales` puts no negative loss
-  in your array, and none that rises with more stock. That no result is NaN is only tested, and
-  rounding can leave a probability just above 1.
+  give, except that a probability above 1 comes back as 1. The formulas use every day of the wait with
+  its own histogram, and have no cutoff for a small probability. The proof stops there: they're
+  floating-point sums in the code's own order, and that they're accurate is only tested.
+- No probability is below 0 or above 1, in your array, a `Tail` or an outlook. `expected_lost_sales`
+  puts no negative loss in your array, and none that rises with more stock. That no result is NaN is
+  only tested.
 
 **Refusals:**
 - A store is refused exactly when its histograms or delivery probabilities are unusable, as NOTES.md

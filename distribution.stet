@@ -13,6 +13,21 @@ pub data Tail {
   lost_sales: F64 = 0.0,
 }
 
+// Rounding can take a certain event's probability just over 1. It's only capped on its way to the
+// job, so that nothing else that's worked out from it changes.
+pub fn capped(probability: F64) -> F64 {
+  claim identical(result, if probability > 1.0 { 1.0 } else { probability })
+
+  min(probability, 1.0)
+}
+
+pub fn Tail.capped(self) -> Tail {
+  claim identical(result.probability, capped(@probability))
+  claim identical(result.lost_sales, @lost_sales)
+
+  Tail { ..self, probability: capped(@probability) }
+}
+
 // A distribution whose buffer has room for the demands below `limit`.
 pub type Distribution {
   pub readonly limit: Size,

@@ -3,7 +3,7 @@
 
 import math
 import ./auction
-import ./distribution { Tail }
+import ./distribution { Tail, capped }
 import ./formula
 import ./shelf {
   CaseSize, Outlook, Shelf, bid_at, fits, is_clearly_less, is_sure_to_sell, outlook_at,
@@ -21,10 +21,10 @@ export fn demand_before_delivery(store: Store, edit probabilities: [F64]) -> Tai
   claim succeeds == is_usable(store)
   claim if fails problem { is_first_problem(store, problem) }
   claim if fails { identical(probabilities, old probabilities) }
-  claim if succeeds { identical(result, wanted.overflow) }
+  claim if succeeds { identical(result, wanted.overflow.capped()) }
   claim if succeeds {
     every units in 0..probabilities.size {
-      identical(probabilities[units], wanted.probabilities.get(units) else 0.0)
+      identical(probabilities[units], capped(wanted.probabilities.get(units) else 0.0))
     }
   }
 
@@ -44,9 +44,9 @@ export fn demand_before_delivery(store: Store, edit probabilities: [F64]) -> Tai
 
   demand = store.demand(probabilities.size)
   possible = demand.probabilities.size
-  probabilities[..possible].copy_from(demand.probabilities)
+  for units, chance in demand.probabilities { probabilities[units] = capped(chance) }
   probabilities[possible..].fill(0.0)
-  demand.overflow
+  demand.overflow.capped()
 }
 
 // Sets `lost_sales[n]` to the sales that the store expects to lose before the next delivery if it
@@ -59,7 +59,7 @@ export fn expected_lost_sales(store: Store, edit lost_sales: [F64]) -> Tail fail
   claim succeeds == is_usable(store)
   claim if fails problem { is_first_problem(store, problem) }
   claim if fails { identical(lost_sales, old lost_sales) }
-  claim if succeeds { identical(result, wanted.overflow) }
+  claim if succeeds { identical(result, wanted.overflow.capped()) }
   claim if succeeds {
     every level in 0..lost_sales.size {
       identical(lost_sales[level], formula.tail(wanted, level).lost_sales)
@@ -84,7 +84,7 @@ export fn expected_lost_sales(store: Store, edit lost_sales: [F64]) -> Tail fail
   proof formula.losses_never_rise(wanted)
   for level in 0..lost_sales.size { lost_sales[level] = tails.at(level).lost_sales }
 
-  demand.overflow
+  demand.overflow.capped()
 }
 
 // What came of an allocation.

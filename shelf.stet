@@ -1,7 +1,7 @@
 // What whole cases would do for one store.
 
 import ./auction { Offer, Saving }
-import ./distribution { Tails }
+import ./distribution { Tails, capped }
 import ./formula { Demand }
 import ./store { Problem, Store, demand_of, is_first_problem, is_usable }
 
@@ -76,7 +76,7 @@ pub spec fn outlook_at(store: Store, cases: Int, case_size: CaseSize) -> Outlook
   Outlook {
     lost_sales_before: formula.tail(demand, store.stock).lost_sales,
     lost_sales_after: formula.tail(demand, stock).lost_sales,
-    shortage_probability: formula.tail(demand, stock + 1).probability,
+    shortage_probability: capped(formula.tail(demand, stock + 1).probability),
   }
 }
 
@@ -178,11 +178,13 @@ pub fn Shelf.outlook(self, cases: u32) -> Outlook {
   require cases <= @room
 
   claim identical(result, outlook_at(@store, cases, @case_size))
+  claim formula.is_probability(result.shortage_probability)
 
   level = @level(cases)
+  proof formula.tail_is_not_negative(@tails.demand, level + 1)
   Outlook {
     lost_sales_before: @tails.at(@stock).lost_sales,
     lost_sales_after: @tails.at(level).lost_sales,
-    shortage_probability: @tails.at(level + 1).probability,
+    shortage_probability: capped(@tails.at(level + 1).probability),
   }
 }

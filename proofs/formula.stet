@@ -2,7 +2,7 @@
 
 part of formula
 
-proof fn tail_is_not_negative(demand: Demand, level: Int) {
+pub proof fn tail_is_not_negative(demand: Demand, level: Int) {
   require has_no_negatives(demand)
   decreases demand.probabilities.size - level
 
