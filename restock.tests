@@ -435,3 +435,12 @@ test "a demand that's certain has a probability of at most 1" {
   _ = demand_before_delivery(soon(certain(0)), edit buffer)
   expect_certain(buffer[0])
 }
+
+test "a long list of delivery times may be off by a thousandth, and no more" {
+  var cases = List.filled(1, u32(7))
+  short = Store { ..lumpy(), delivery: List.filled(2000, 0.0004993) }
+  expect refusal([short], edit cases)
+    is some(BadStore { store: 0, problem: :bad_delivery_total(_) })
+  expect cases == [7]
+  expect allocated([Store { ..short, delivery: List.filled(2000, 0.0004996) }], 1, 4) == ([1], 0)
+}

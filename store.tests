@@ -53,6 +53,17 @@ test "thirds that were written with six decimals are accepted" {
   expect refusal(store_with([[1.0]], [0.0, 0.333334, 0.333333, 0.333334])) is none
 }
 
+test "sixths that were written with six decimals are accepted, and scaled" {
+  store = store_with([[0.0, 1.0]], [0.0] + List.filled(6, 0.166667))
+  expect store.demand(0).overflow.lost_sales.is_near(3.5, 1e-12)
+}
+
+test "each day of a possible delivery allows a millionth, and the other days don't" {
+  zeros = List.filled(each(0, 10), 0.0)
+  expect refusal(store_with([[1.0]], [0.5, 0.499998] + zeros)) is none
+  expect refusal(store_with([[1.0]], [0.5, 0.499997] + zeros)) is some(:bad_delivery_total(_))
+}
+
 test "delivery probabilities are judged by their exact total" (seed: u64) {
   // The total is counted in whole hundred-millionths, so a millionth is 100 and nothing is rounded.
   one = 100_000_000
