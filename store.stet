@@ -49,7 +49,8 @@ const delivery_tolerance = 1.001e-6
 pub spec fn is_usable(store: Store) -> Bool {
   are_histograms(store.daily_sales)
     and are_weights(store.delivery)
-    and (store.delivery.sum() - 1.0).abs() <= 1.001e-6
+    and (store.delivery.sum() - 1.0).abs()
+      <= F64(min(store.delivery.count(chance => chance > 0.0), 1000)) * 1e-6 + 1e-9
 }
 
 spec fn are_histograms(days: [List<F64>]) -> Bool {

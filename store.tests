@@ -64,22 +64,34 @@ test "each day of a possible delivery allows a millionth, and the other days don
   expect refusal(store_with([[1.0]], [0.5, 0.499997] + zeros)) is some(:bad_delivery_total(_))
 }
 
+test "any delivery probabilities are accepted once they're rounded to six decimals" (seed: u64) {
+  var rng = random.new(seed)
+  heaviest = each(1, 100)  // Days that are all alike are all rounded the same way.
+  weights = List.filled_by(1 + rng.below(each(10, 2000)), _ => F64(1 + rng.below(heaviest)))
+  whole = weights.sum()
+  expect refusal(store_with([[1.0]], weights.map(weight => (weight / whole).round_to(6)))) is none
+}
+
 test "delivery probabilities are judged by their exact total" (seed: u64) {
+  var rng = random.new(seed)
+  days = each(1 + rng.below(5), 1 + rng.below(400), 999 + rng.below(3), 1000 + rng.below(2000))
+
   // The total is counted in whole hundred-millionths, so a millionth is 100 and nothing is rounded.
   one = 100_000_000
-  off = each(-1, 1) * each(0, 99, 100, 101, 200)
+  allowed = min(100 * days, 100_000)
+  off = each(-1, 1) * each(0, allowed - 1, allowed, allowed + 1, 2 * allowed)
 
-  var rng = random.new(seed)
-  var parts = List<Int>(), left = one + off
-  for days_left in reverse 1..=rng.below(each(5, 400)) {
-    part = rng.below(left / days_left + 1)
+  var parts = List.filled(rng.below(10), 0), left = one + off
+  for days_left in reverse 2..=days {
+    part = 1 + rng.below(left / days_left)
     parts.push(part)
     left -= part
   }
 
   parts.push(left)
+  rng.shuffle(edit parts)
   store = store_with([[1.0]], parts.map(part => F64(part) / F64(one)))
-  expect (refusal(store) is none) == (off.abs() <= 100)
+  expect (refusal(store) is none) == (off.abs() <= allowed)
 }
 
 test "a problem's message names the field" {
