@@ -5,9 +5,6 @@
   scaled to add up to 1, since it may hold counts of days. So `[0.5, 0.3]` is read as 62.5% and 37.5%
   with no warning, and if the missing 20% were large sales, the store's demand is understated. To
   refuse it, the job would have to say whether it's passing counts or probabilities.
-- **Is a millionth enough room for the delivery probabilities?** Six days at 0.166667 add up to
-  1.000002, and that store fails the whole allocation. More room would accept such rounded figures,
-  but would also scale away a small chance of a late delivery that had been left off the list.
 - **Should a case that saves nothing be sent?** The spec gives each case to an eligible store, and
   doesn't define "eligible". Here it means that the shelf has room for a whole case. So when supply
   is plentiful, shelves are filled even past any possible demand. To keep a store out, the job sets
@@ -32,8 +29,9 @@
   lost, and doesn't wait for the delivery. Every store's sales are worth the same.
 - A store is unusable if it has no histogram, if a weight or a probability is negative, infinite or
   NaN, if a histogram doesn't add up to a finite number above 0, or if its delivery probabilities
-  aren't within a millionth of adding up to 1, with a billionth more allowed for rounding. A
-  difference that's accepted is scaled away.
+  add up to too far from 1. They may be off by a millionth for each day whose probability is above
+  0, up to a thousandth in all, with a billionth more allowed for rounding. A difference that's
+  accepted is scaled away.
 - One unusable store fails the whole allocation, even if it has no room. The first such store is
   named, with its first problem: the histograms are checked in order, and then the delivery.
 - A case size of 0, or an allocation array of the wrong length, is rejected as `InvalidArgument`.

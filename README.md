@@ -42,7 +42,9 @@ fn main() -> Result<(), Box<dyn std::error::Error>> {
 - `daily_sales` has a histogram for each day, starting today, and they repeat. Give one if all days
   are alike, or seven for a week. The weights may be counts of days or probabilities. Each histogram
   is scaled to add up to 1, so don't cut off its largest sales.
-- `delivery[n]` is the probability that the next delivery comes after exactly n days of sales.
+- `delivery[n]` is the probability that the next delivery comes after exactly n days of sales. Six
+  decimals are enough: the total may be off 1 by a millionth for each day that's above 0, up to a
+  thousandth in all, and is then scaled to 1.
 - `supply` is in cases. Sales, `stock` and `shelf_limit` are in single units.
 - A `Tail` is what lies beyond your array's end: the probability that demand is at least the array's
   length, and the expected demand above that length. A short array costs no accuracy.
@@ -113,7 +115,7 @@ These hold for input of any size, as long as memory lasts.
 - **That savings are rounded to exactly 30 bits,** and that those a hundred-millionth apart never tie,
   at every scale down to the smallest float.
 - **That zeros at the end of a list change no result,** and don't lengthen the convolutions.
-- **That delivery probabilities a millionth from 1 are accepted,** however their sum rounds. That's
-  tried with up to 400 days.
+- **That delivery probabilities at the very limit are accepted,** however their sum rounds. That's
+  tried with up to 3,000 days, and rounding to six decimals with up to 2,000.
 - **The calls from Rust.** test/hosts.sh runs the caller and its tests. Those compare the 20,000
   stores, and histograms of 1,000 bins, with a plain convolution that's written in Rust.

@@ -27,7 +27,7 @@ pub type Problem =
   | bad_histogram_total(day: Size)
   // A delivery probability is negative, infinite or NaN.
   | bad_delivery_probability(days: Size)
-  // The delivery probabilities add up to this, which isn't within a millionth of 1.
+  // The delivery probabilities add up to this, which is further from 1 than rounding can explain.
   | bad_delivery_total(total: F64)
 
 pub Problem is Shown {
@@ -42,9 +42,14 @@ pub Problem is Shown {
   }
 }
 
-// A millionth leaves room for probabilities that were once 32-bit floats. The billionth on top is
-// for the rounding of their sum, which could take a total such as 0.999999 just out of range.
-const delivery_tolerance = 1.001e-6
+// How far from 1 the delivery probabilities may add up to. Each that's above 0 may have been
+// rounded to six decimals, so it's allowed a millionth, up to a thousandth in all. The billionth on
+// top is for the rounding of their sum, which could take a total such as 0.999999 just out of
+// range.
+fn delivery_tolerance(delivery: [F64]) -> F64 {
+  possible_days = delivery.count(chance => chance > 0.0)
+  F64(min(possible_days, 1000)) * 1e-6 + 1e-9
+}
 
 pub spec fn is_usable(store: Store) -> Bool {
   are_histograms(store.daily_sales)
@@ -109,7 +114,7 @@ fn Store.validate(self) fails Problem {
 
   // Scaling up a list that was cut short would hide the latest deliveries, which lose the most.
   sum = @delivery.sum()
-  if not (sum - 1.0).abs() <= delivery_tolerance { fail :bad_delivery_total(sum) }
+  if not (sum - 1.0).abs() <= delivery_tolerance(@delivery) { fail :bad_delivery_total(sum) }
 }
 
 fn find_bad_weight(weights: [F64]) -> Size? {
