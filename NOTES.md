@@ -1,16 +1,7 @@
 # Notes
 
 ## Open questions
-- **Should a histogram of probabilities that's been cut short be refused?** Here any histogram is
-  scaled to add up to 1, since it may hold counts of days. So `[0.5, 0.3]` is read as 62.5% and 37.5%
-  with no warning, and if the missing 20% were large sales, the store's demand is understated. To
-  refuse it, the job would have to say whether it's passing counts or probabilities.
-- **Should a case that saves nothing be sent?** The spec gives each case to an eligible store, and
-  doesn't define "eligible". Here it means that the shelf has room for a whole case. So when supply
-  is plentiful, shelves are filled even past any possible demand. To keep a store out, the job sets
-  its shelf limit to 0.
-- **When do the allocated cases arrive?** They're taken to be on the shelf now, beside the current
-  stock. The delivery times are those of the delivery after them, which this stock has to last until.
+None.
 
 ## Rules that must always hold
 1. No case is lost or invented: the allocated and leftover cases add up to the supply.
@@ -27,6 +18,12 @@
 ## Other rules
 - Days are independent of each other and of the delivery time. Demand that finds an empty shelf is
   lost, and doesn't wait for the delivery. Every store's sales are worth the same.
+- Any histogram is scaled to add up to 1, even one that was cut short. So `[0.5, 0.3]` is read as
+  62.5% and 37.5%.
+- A store is eligible if its shelf has room for a whole case, even one that saves nothing. To keep a
+  store out, the job sets its shelf limit to 0.
+- Allocated cases count as on the shelf now, beside the current stock. The delivery times are those of
+  the delivery after them.
 - A store is unusable if it has no histogram, if a weight or a probability is negative, infinite or
   NaN, if a histogram doesn't add up to a finite number above 0, or if its delivery probabilities
   add up to too far from 1. They may be off by a millionth for each day whose probability is above
