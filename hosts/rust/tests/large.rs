@@ -164,3 +164,44 @@ fn years_of_days_lose_no_probability() {
     assert!((buffer.iter().sum::<f64>() + tail.probability - 1.0).abs() < 1e-11);
     assert!((mean - 1_000.0).abs() < 1e-8, "{mean}");
 }
+
+/// Checks that stores that are all sure to sell two cases get two each, and then still run short.
+fn check_two_each(stores: &[Store], case_size: u32) {
+    let mut cases = vec![0; stores.len()];
+    let plan = allocate(stores, 2 * stores.len() as u32, case_size, &mut cases).unwrap();
+    assert_eq!(cases, vec![2; stores.len()]);
+    for outlook in &plan.outlooks {
+        assert!((1.0 - 1e-11..=1.0).contains(&outlook.shortage_probability), "{outlook:?}");
+    }
+}
+
+/// The chain's stores, but empty, and selling `least` more units on every day.
+fn fast_sellers(stores: usize, least: usize, shelf_limit: u32) -> Vec<Store> {
+    let mut stores = chain(stores, 7, shelf_limit);
+    for store in &mut stores {
+        store.stock = 0;
+        for histogram in &mut store.daily_sales {
+            histogram.splice(0..0, vec![0.0; least]);
+        }
+    }
+    stores
+}
+
+#[test]
+fn a_shortage_is_shared_evenly_across_a_chain() {
+    check_two_each(&fast_sellers(20_000, 8, 120), CASE_SIZE);
+}
+
+#[test]
+fn huge_cases_that_are_sure_to_sell_tie() {
+    check_two_each(&fast_sellers(5, 150_000, 300_003), 100_001);
+}
+
+#[test]
+fn sure_cases_tie_after_years_of_days() {
+    let mut stores = fast_sellers(20, 0, 120);
+    for store in &mut stores {
+        store.delivery.splice(0..0, vec![0.0; 10_000]);
+    }
+    check_two_each(&stores, CASE_SIZE);
+}
