@@ -112,6 +112,9 @@ These hold for input of any size, as long as memory lasts.
   1e-11 of 1.
 - **That no other allocation loses fewer sales.** Small ones are compared with a search of all
   allocations, and those of hundreds of cases with the model's savings, to two billionths.
+- **That a sure case's saving is within a billionth of the whole case.** That's tried with cases of
+  100,001 units, and with waits of 10,000 days. Rounding grows with days × bins, so a wait of
+  thousands of days on histograms of a million bins could use up that billionth.
 - **That savings are rounded to exactly 30 bits,** and that those a hundred-millionth apart never tie,
   at every scale down to the smallest float.
 - **That zeros at the end of a list change no result,** and don't lengthen the convolutions.
