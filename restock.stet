@@ -218,6 +218,11 @@ export fn allocate(stores: [Store], supply: u32, case_size: CaseSize, edit cases
 
   var shelves = List<Shelf>()
   for n, store in stores {
+    // Each shelf's room is the most whole cases that fit.
+    invariant every at in 0..n {
+      shelves[at].room == 0 or fits(stores[at], shelves[at].room, case_size)
+    }
+
     invariant every at in 0..n { not fits(stores[at], shelves[at].room + 1, case_size) }
     invariant every at in 0..n {
       identical(shelves[at].store, stores[at]) and shelves[at].case_size == case_size
