@@ -444,3 +444,39 @@ test "a long list of delivery times may be off by a thousandth, and no more" {
   expect cases == [7]
   expect allocated([Store { ..short, delivery: List.filled(2000, 0.0004996) }], 1, 4) == ([1], 0)
 }
+
+fn bad_arrival() -> List<F64> { each([0.5, 0.4], [0.0, 0.0], [1.5, -0.5], [0.0 / 0.0]) }
+
+test "the calls for one store refuse a bad arrival, and leave the buffer alone" {
+  var buffer = List.filled(2, 7.0)
+  bad = Store { ..lumpy(), arrival: bad_arrival() }
+  expect demand_before_delivery(bad, edit buffer) fails :bad_arrival_total(_)
+    | :bad_arrival_probability(_)
+  expect expected_lost_sales(bad, edit buffer) fails :bad_arrival_total(_)
+    | :bad_arrival_probability(_)
+  expect buffer == [7.0, 7.0]
+}
+
+test "an allocation names the store with a bad arrival, or its delivery if that's bad too" {
+  var cases: List<u32> = [7, 7]
+  bad = Store { ..lumpy(), arrival: bad_arrival() }
+  expect refusal([lumpy(), bad], edit cases) is some(refused)
+    and "{refused}".starts_with("store 1: arrival")
+  expect refusal([lumpy(), Store { ..bad, delivery: [0.5] }], edit cases)
+    == BadStore { store: 1, problem: :bad_delivery_total(0.5) }
+  expect cases == [7, 7]
+}
+
+test "an arrival changes no answer of the calls that send nothing" (
+  sample: Sample,
+  arrival: model.Weights,
+  size: Small,
+) {
+  now = sample.store()
+  later = Store { ..now, arrival: model.shares(arrival) }
+  var first = List.filled(size, 7.0), second = List.filled(size, 7.0)
+  expect demand_before_delivery(now, edit first) == demand_before_delivery(later, edit second)
+  expect first == second
+  expect expected_lost_sales(now, edit first) == expected_lost_sales(later, edit second)
+  expect first == second
+}

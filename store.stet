@@ -15,6 +15,9 @@ pub data Store {
   shelf_limit: u32,
   // What's on the shelf now.
   stock: u32,
+  // Item n is the probability that the cases being allocated reach the shelf after exactly n days
+  // of sales. If it's empty, they're on the shelf now.
+  arrival: List<F64> = [],
 }
 
 // Why a store's input was refused. Days and units are positions in its lists, from 0.
@@ -29,6 +32,10 @@ pub type Problem =
   | bad_delivery_probability(days: Size)
   // The delivery probabilities add up to this, which is further from 1 than rounding can explain.
   | bad_delivery_total(total: F64)
+  // An arrival probability is negative, infinite or NaN.
+  | bad_arrival_probability(days: Size)
+  // The arrival probabilities add up to this, which is further from 1 than rounding can explain.
+  | bad_arrival_total(total: F64)
 
 pub Problem is Shown {
   fn text(self) -> Text {
@@ -38,24 +45,31 @@ pub Problem is Shown {
       :bad_histogram_total(day) => "daily_sales[{day}] has to add up to a finite number above 0"
       :bad_delivery_probability(days) => "delivery[{days}] is negative or isn't finite"
       :bad_delivery_total(sum) => "delivery adds up to {sum}, and not to 1"
+      :bad_arrival_probability(days) => "arrival[{days}] is negative or isn't finite"
+      :bad_arrival_total(sum) => "arrival adds up to {sum}, and not to 1"
     }
   }
 }
 
-// How far from 1 the delivery probabilities may add up to. Each that's above 0 may have been
-// rounded to six decimals, so it's allowed a millionth, up to a thousandth in all. The billionth on
-// top is for the rounding of their sum, which could take a total such as 0.999999 just out of
-// range.
-fn delivery_tolerance(delivery: [F64]) -> F64 {
-  possible_days = delivery.count(chance => chance > 0.0)
+// How far from 1 the delivery or arrival probabilities may add up to. Each that's above 0 may have
+// been rounded to six decimals, so it's allowed a millionth, up to a thousandth in all. The
+// billionth on top is for the rounding of their sum, which could take a total such as 0.999999 just
+// out of range.
+fn tolerance(waits: [F64]) -> F64 {
+  possible_days = waits.count(chance => chance > 0.0)
   F64(min(possible_days, 1000)) * 1e-6 + 1e-9
 }
 
 pub spec fn is_usable(store: Store) -> Bool {
   are_histograms(store.daily_sales)
-    and are_weights(store.delivery)
-    and (store.delivery.sum() - 1.0).abs()
-      <= F64(min(store.delivery.count(chance => chance > 0.0), 1000)) * 1e-6 + 1e-9
+    and are_waits(store.delivery)
+    and (store.arrival.size == 0 or are_waits(store.arrival))
+}
+
+spec fn are_waits(waits: [F64]) -> Bool {
+  are_weights(waits)
+    and (waits.sum() - 1.0).abs()
+      <= F64(min(waits.count(chance => chance > 0.0), 1000)) * 1e-6 + 1e-9
 }
 
 spec fn are_histograms(days: [List<F64>]) -> Bool {
@@ -73,7 +87,7 @@ spec fn are_weights(weights: [F64]) -> Bool {
 spec fn is_weight(weight: F64) -> Bool { weight.is_finite() and weight >= 0.0 }
 
 // Whether a store really has this problem, at the place that it names, and has none before it. The
-// histograms come first, in order, and then the delivery probabilities.
+// histograms come first, in order, then the delivery probabilities, and then the arrival's.
 pub spec fn is_first_problem(store: Store, problem: Problem) -> Bool {
   days = store.daily_sales
   match problem {
@@ -82,11 +96,19 @@ pub spec fn is_first_problem(store: Store, problem: Problem) -> Bool {
     :bad_histogram_total(day) => is_first_bad_day(days, day) and are_weights(days[day])
     :bad_delivery_probability(wait) =>
       are_histograms(days) and is_first_bad_weight(store.delivery, wait)
-    :bad_delivery_total(sum) => are_histograms(days)
-      and are_weights(store.delivery)
-      and identical(sum, store.delivery.sum())
-      and not is_usable(store)
+    :bad_delivery_total(sum) => are_histograms(days) and is_bad_total(store.delivery, sum)
+    :bad_arrival_probability(wait) => are_histograms(days)
+      and are_waits(store.delivery)
+      and is_first_bad_weight(store.arrival, wait)
+    :bad_arrival_total(sum) => are_histograms(days)
+      and are_waits(store.delivery)
+      and store.arrival.size > 0
+      and is_bad_total(store.arrival, sum)
   }
+}
+
+spec fn is_bad_total(waits: [F64], sum: F64) -> Bool {
+  are_weights(waits) and identical(sum, waits.sum()) and not are_waits(waits)
 }
 
 spec fn is_first_bad_day(days: [List<F64>], day: Size) -> Bool {
@@ -113,8 +135,16 @@ fn Store.validate(self) fails Problem {
   if find_bad_weight(@delivery) is some(days) { fail :bad_delivery_probability(days) }
 
   // Scaling up a list that was cut short would hide the latest deliveries, which lose the most.
-  sum = @delivery.sum()
-  if not (sum - 1.0).abs() <= delivery_tolerance(@delivery) { fail :bad_delivery_total(sum) }
+  if find_bad_total(@delivery) is some(sum) { fail :bad_delivery_total(sum) }
+
+  if @arrival.is_empty() { return }
+  if find_bad_weight(@arrival) is some(days) { fail :bad_arrival_probability(days) }
+  if find_bad_total(@arrival) is some(sum) { fail :bad_arrival_total(sum) }
+}
+
+fn find_bad_total(waits: [F64]) -> F64? {
+  sum = waits.sum()
+  if (sum - 1.0).abs() <= tolerance(waits) { none } else { sum }
 }
 
 fn find_bad_weight(weights: [F64]) -> Size? {

@@ -94,6 +94,28 @@ test "delivery probabilities are judged by their exact total" (seed: u64) {
   expect (refusal(store) is none) == (off.abs() <= allowed)
 }
 
+fn arriving(arrival: List<F64>) -> Store { Store { ..store_with([[1.0]], [1.0]), arrival } }
+
+test "a bad arrival is refused, and named as the arrival" {
+  expect refusal(arriving([0.5, 0.4])) == :bad_arrival_total(0.9)
+  expect refusal(arriving([0.0, 0.0])) == :bad_arrival_total(0.0)
+  expect refusal(arriving([1.5, -0.5])) == :bad_arrival_probability(1)
+  expect refusal(arriving([each(nan, F64.infinity())])) == :bad_arrival_probability(0)
+}
+
+test "the arrival is checked last" {
+  store = arriving(each([0.5], [nan]))
+  expect refusal(Store { ..store, delivery: [0.5] }) == :bad_delivery_total(0.5)
+  expect refusal(Store { ..store, daily_sales: [] }) == :no_histograms
+}
+
+test "an arrival may be empty, or be off by a millionth for each of its own days" {
+  expect refusal(arriving([])) is none
+  expect refusal(arriving([0.0] + List.filled(6, 0.166667))) is none
+  expect refusal(arriving([0.5, 0.499998, 0.0])) is none
+  expect refusal(arriving([0.5, 0.499997, 0.0])) is some(:bad_arrival_total(_))
+}
+
 test "a problem's message names the field" {
   expect "{Problem.no_histograms}" == "daily_sales has no histograms"
   expect "{Problem.bad_weight(1, 2)}" == "daily_sales[1][2] is negative or isn't finite"
@@ -101,4 +123,6 @@ test "a problem's message names the field" {
     == "daily_sales[3] has to add up to a finite number above 0"
   expect "{Problem.bad_delivery_probability(4)}" == "delivery[4] is negative or isn't finite"
   expect "{Problem.bad_delivery_total(0.75)}" == "delivery adds up to 0.75, and not to 1"
+  expect "{Problem.bad_arrival_probability(4)}" == "arrival[4] is negative or isn't finite"
+  expect "{Problem.bad_arrival_total(0.75)}" == "arrival adds up to 0.75, and not to 1"
 }

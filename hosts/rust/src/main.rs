@@ -16,6 +16,7 @@ fn main() -> Result<(), Box<dyn Error>> {
         delivery: delivery.to_vec(),
         shelf_limit: 16,
         stock: 2,
+        arrival: vec![],
     };
     let names = ["steady", "lumpy", "lumpy, late"];
     let stores = [store(&steady, &on_time), store(&lumpy, &on_time), store(&lumpy, &often_late)];

@@ -7,6 +7,7 @@ fn store(stock: u32, shelf_limit: u32) -> Store {
         delivery: vec![0.0, 0.0, 1.0],
         shelf_limit,
         stock,
+        arrival: vec![],
     }
 }
 

@@ -7,6 +7,7 @@ fn lumpy() -> Store {
         delivery: vec![0.0, 0.5, 0.5],
         shelf_limit: 12,
         stock: 0,
+        arrival: vec![],
     }
 }
 

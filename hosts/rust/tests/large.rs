@@ -23,7 +23,7 @@ fn chain(stores: usize, bins: u32, shelf_limit: u32) -> Vec<Store> {
             for _ in 0..8 {
                 delivery[2 + below(27) as usize] += 0.125;
             }
-            Store { daily_sales, delivery, shelf_limit, stock: below(20) }
+            Store { daily_sales, delivery, shelf_limit, stock: below(20), arrival: vec![] }
         })
         .collect()
 }
@@ -152,7 +152,8 @@ fn years_of_days_lose_no_probability() {
     // Demand is binomial, with a mean of 1,000, so about half of it is beyond the buffer.
     let mut delivery = vec![0.0; 10_001];
     delivery[10_000] = 1.0;
-    let store = Store { daily_sales: vec![vec![9.0, 1.0]], delivery, shelf_limit: 0, stock: 0 };
+    let daily_sales = vec![vec![9.0, 1.0]];
+    let store = Store { daily_sales, delivery, shelf_limit: 0, stock: 0, arrival: vec![] };
 
     let mut buffer = vec![0.0; 1_000];
     let start = Instant::now();
