@@ -1,5 +1,6 @@
 // Two slow, plain models of the spec, which use none of the library's code and have no buffer to
 // overflow. `outcomes` lists every way that a few days could go, and `day_by_day` can follow weeks.
+// `trades` and `with_arrival` do the same for a store whose cases are on the road.
 
 import random
 
@@ -64,6 +65,136 @@ test "the two models agree" (histograms: Histograms, delivery: Weights) {
   for total in 0..=10 {
     expect is_close(chance(totals, units => units == total), chance(paths, units => units == total))
   }
+}
+
+// One way that the days could go: the sales that are lost before the cases arrive, and after.
+data Trade { on_shelf: Int, early: Int, late: Int, probability: F64 }
+
+// Follows the shelf through every way that a few days could go, if it's sent some units.
+fn trades(
+  histograms: Histograms,
+  delivery: Weights,
+  arrival: Weights,
+  stock: Int,
+  sent: Int,
+) -> List<Trade> {
+  var all = List<Trade>()
+  for wait, delivery_chance in shares(delivery) {
+    for road, arrival_chance in shares(arrival) {
+      probability = delivery_chance * arrival_chance
+      var paths: List<Trade> = [Trade { on_shelf: stock, early: 0, late: 0, probability }]
+      for day in 0..wait {
+        var longer = List<Trade>()
+        for path in paths {
+          on_shelf = path.on_shelf + if day == road { sent } else { 0 }
+          for wanted, share in shares(histograms[day % histograms.size]) {
+            lost = max(0, wanted - on_shelf)
+            longer.push(Trade {
+              on_shelf: max(0, on_shelf - wanted),
+              early: path.early + if day < road { lost } else { 0 },
+              late: path.late + if day < road { 0 } else { lost },
+              probability: path.probability * share,
+            })
+          }
+        }
+
+        paths = longer
+      }
+
+      all.append(paths)
+    }
+  }
+
+  all
+}
+
+pub data Prospects {
+  // The sales that are lost before the arrival or the delivery, whichever comes first.
+  early: List<Outcome>,
+  // The demand from the arrival until the delivery that the store's own stock can't meet.
+  need: List<Outcome>,
+  // The same, in just the outcomes where no sale is lost early.
+  need_with_no_loss: List<Outcome>,
+}
+
+pub fn Prospects.early_loss(self) -> F64 { lost_sales(@early, 0) }
+
+pub fn Prospects.lost_if_sent(self, sent: Int) -> F64 { @early_loss() + lost_sales(@need, sent) }
+
+pub fn Prospects.shortage_if_sent(self, sent: Int) -> F64 {
+  chance(@early, units => units > 0) + chance(@need_with_no_loss, units => units > sent)
+}
+
+// Takes each day of arrival by itself, and pairs each demand before it with each demand after it.
+pub fn with_arrival(
+  histograms: [List<F64>],
+  delivery: [F64],
+  arrival: [F64],
+  stock: Int,
+) -> Prospects {
+  var all = Prospects { early: [], need: [], need_with_no_loss: [] }
+  for road, arrival_chance in arrival {
+    too_late = delivery.first_items(road + 1)
+    for demand in day_by_day(histograms, too_late) {
+      all.add(max(0, demand.units - stock), 0, arrival_chance * demand.probability)
+    }
+
+    if too_late.size == delivery.size { continue }
+
+    from_arrival =
+      List.filled_by(histograms.size, day => histograms[(road + day) % histograms.size])
+    later = day_by_day(from_arrival, [0.0] + delivery[road + 1..])
+    for before in day_by_day(histograms, List.filled(road, 0.0) + [arrival_chance]) {
+      if before.probability == 0.0 { continue }
+
+      (early, left) = (max(0, before.units - stock), max(0, stock - before.units))
+      for after in later {
+        all.add(early, max(0, after.units - left), before.probability * after.probability)
+      }
+    }
+  }
+
+  all
+}
+
+fn Prospects.add(edit self, early: Int, need: Int, probability: F64) {
+  tally(edit @early, early, probability)
+  tally(edit @need, need, probability)
+  if early == 0 { tally(edit @need_with_no_loss, need, probability) }
+}
+
+fn tally(edit all: List<Outcome>, units: Int, probability: F64) {
+  while all.size <= units { all.push(Outcome { units: all.size, probability: 0.0 }) }
+  all[units].probability += probability
+}
+
+type Few = Int where 0 <= it <= 6
+
+test "the two models of an arrival agree" (
+  histograms: Histograms,
+  delivery: Weights,
+  arrival: Weights,
+  stock: Few,
+  sent: Few,
+) {
+  paths = trades(histograms, delivery, arrival, stock, sent)
+  days = histograms.map(weights => floats(weights))
+  all = with_arrival(days, shares(delivery), shares(arrival), stock)
+  expect is_close(all.early_loss(), paths.sum(path => path.probability * F64(path.early)))
+  expect is_close(
+    all.lost_if_sent(sent),
+    paths.sum(path => path.probability * F64(path.early + path.late)),
+  )
+
+  expect is_close(
+    all.shortage_if_sent(sent),
+    paths.filter(path => path.early + path.late > 0).sum(path => path.probability),
+  )
+
+  expect is_close(
+    chance(all.need, units => units > sent),
+    paths.filter(path => path.late > 0).sum(path => path.probability),
+  )
 }
 
 // A store's daily sales and delivery probabilities, at the sizes that a planning job has.
