@@ -42,6 +42,11 @@ pub spec fn Distribution.demand(self) -> Demand {
   Demand { probabilities: @probabilities, overflow: @overflow }
 }
 
+// A distribution that has no probability in it yet.
+pub fn Distribution.empty(limit: Size) -> Distribution {
+  Distribution { limit, probabilities: [], overflow: Tail {} }
+}
+
 // Scales a histogram so that it adds up to 1. No weight may be negative.
 pub fn Distribution.of_weights(weights: [F64]) -> Distribution {
   claim identical(result.demand(), Demand {
@@ -120,7 +125,7 @@ pub fn Distribution.before_delivery(days: [Day], delivery: [F64], limit: Size) -
 
   // This is Horner's rule, with convolution as the product:
   // delivery[0] + days[0] * (delivery[1] + days[1] * (delivery[2] + …))
-  var demand = Distribution { limit, probabilities: [], overflow: Tail {} }
+  var demand = Distribution.empty(limit)
   for wait in reverse 0..delivery.size {
     // So far, this is the demand from day `wait` on.
     invariant identical(demand.demand(), formula.from_day(histograms, delivery, limit, wait))
@@ -132,7 +137,30 @@ pub fn Distribution.before_delivery(days: [Day], delivery: [F64], limit: Size) -
   demand
 }
 
-fn Distribution.add_chance_of_no_demand(edit self, probability: F64) {
+// Adds a share of each of another distribution's probabilities.
+pub fn Distribution.add_share(edit self, other: Distribution, share: F64) {
+  require other.limit == @limit
+
+  @probabilities.grow_to(other.probabilities.size, 0.0)
+  for units, chance in other.probabilities { @probabilities[units] += share * chance }
+  @overflow.probability += share * other.overflow.probability
+  @overflow.lost_sales += share * other.overflow.lost_sales
+}
+
+// Counts all that overflowed as the largest demand that fits, in a buffer with room to grow.
+pub fn Distribution.held_below_limit(self, new_limit: Size) -> Distribution {
+  require 0 < @limit <= new_limit
+
+  var probabilities = @probabilities
+  if @overflow.probability > 0.0 {
+    probabilities.grow_to(@limit, 0.0)
+    probabilities[@limit - 1] += @overflow.probability
+  }
+
+  Distribution { limit: new_limit, probabilities, overflow: Tail {} }
+}
+
+pub fn Distribution.add_chance_of_no_demand(edit self, probability: F64) {
   claim @limit == old @limit
   claim identical(@demand(), formula.or_no_demand((old self).demand(), probability, @limit))
 
@@ -144,7 +172,7 @@ fn Distribution.add_chance_of_no_demand(edit self, probability: F64) {
   }
 }
 
-fn Distribution.add_day(edit self, day: Day) {
+pub fn Distribution.add_day(edit self, day: Day) {
   spec before = (old self).demand()
 
   claim @limit == old @limit

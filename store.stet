@@ -2,6 +2,7 @@
 
 import ./distribution { Day, Distribution }
 import ./formula { Demand }
+import ./transit { Split }
 
 // One product at one store. Sales, stock and the shelf limit are all in single units.
 pub data Store {
@@ -179,4 +180,18 @@ pub fn Store.demand(self, limit: Size) -> Distribution fails Problem {
   @validate()
   days = @daily_sales.map(weights => Day.of_weights(weights))
   Distribution.before_delivery(days, Distribution.of_weights(@delivery).probabilities, limit)
+}
+
+// That demand, split at the arrival of the cases.
+pub fn Store.split(self, limit: Size) -> Split fails Problem {
+  require @stock < limit
+
+  @validate()
+  days = @daily_sales.map(weights => Day.of_weights(weights))
+  delivery = Distribution.of_weights(@delivery).probabilities
+  arrival = Distribution.of_weights(@arrival)
+  if arrival.probabilities.size > 1 { return Split.of(days, delivery, arrival, @stock, limit) }
+
+  // The list is empty, or says that the cases come before any sale.
+  Split.with_no_wait(Distribution.before_delivery(days, delivery, limit))
 }
