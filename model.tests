@@ -208,6 +208,13 @@ pub fn any_forecast(edit rng: random.Rng) -> Forecast {
   Forecast { histograms, delivery: waits.map(weight => weight / waits.sum()) }
 }
 
+// Usually within a week or so, and now and then weeks later, which may be after the delivery.
+pub fn any_arrival(edit rng: random.Rng) -> List<F64> {
+  var roads = any_weights(edit rng, 1 + rng.below(9))
+  if rng.below(4) == 0 { roads += List.filled(rng.below(50), 0.0) + [1.0] }
+  roads.map(weight => weight / roads.sum())
+}
+
 // About half of them are zero, but never all.
 fn any_weights(edit rng: random.Rng, size: Size) -> List<F64> {
   var weights = List.filled_by(size, _ => F64(rng.below(2) * rng.below(50)))

@@ -87,6 +87,38 @@ export fn expected_lost_sales(store: Store, edit lost_sales: [F64]) -> Tail fail
   demand.overflow.capped()
 }
 
+// What comes with a store's lost sales for each number of units that it could be sent.
+pub data Shortfall {
+  // The expected sales that are lost before the arrival or the next delivery, whichever comes
+  // first.
+  early_loss: F64,
+  // The tail of the store's need, at the buffer's end. Its need is the demand from the arrival
+  // until the next delivery that its own stock can't meet.
+  need: Tail,
+}
+
+// Sets `lost_sales[n]` to the sales that the store expects to lose before the next delivery if it's
+// sent n units, given when they may arrive. That includes the early loss, and ignores the shelf
+// limit. Need beyond the buffer's end is counted in full.
+export fn lost_sales_if_sent(store: Store, edit lost_sales: [F64]) -> Shortfall fails Problem {
+  claim never panics
+  claim terminates
+  claim succeeds == is_usable(store)
+  claim if fails problem { is_first_problem(store, problem) }
+  claim if fails { identical(lost_sales, old lost_sales) }
+
+  split = store.split(store.stock + max(lost_sales.size, 1))
+  tails = split.servable.tails()
+  for sent in 0..lost_sales.size {
+    lost_sales[sent] = split.early_loss + tails.at(store.stock + sent).lost_sales
+  }
+
+  // Need is at least 0 even if demand stops short of the stock.
+  var need = tails.at(store.stock + lost_sales.size).capped()
+  if lost_sales.is_empty() { need.probability = 1.0 }
+  Shortfall { early_loss: split.early_loss, need }
+}
+
 // What came of an allocation.
 pub data Plan {
   // The cases that no shelf had room for.

@@ -454,6 +454,8 @@ test "the calls for one store refuse a bad arrival, and leave the buffer alone" 
     | :bad_arrival_probability(_)
   expect expected_lost_sales(bad, edit buffer) fails :bad_arrival_total(_)
     | :bad_arrival_probability(_)
+  expect lost_sales_if_sent(bad, edit buffer) fails :bad_arrival_total(_)
+    | :bad_arrival_probability(_)
   expect buffer == [7.0, 7.0]
 }
 
@@ -479,4 +481,110 @@ test "an arrival changes no answer of the calls that send nothing" (
   expect first == second
   expect expected_lost_sales(now, edit first) == expected_lost_sales(later, edit second)
   expect first == second
+}
+
+fn if_sent(store: Store, size: Size) -> (List<F64>, Shortfall) {
+  var lost_sales = List.filled(size, 7.0)
+  shortfall = lost_sales_if_sent(store, edit lost_sales)
+  (lost_sales, shortfall)
+}
+
+// Sells one unit a day. Its cases arrive after `road` days, and its delivery after `wait`.
+fn one_a_day(road: Size, wait: Size, stock: u32 = 0) -> Store {
+  Store {
+    daily_sales: [certain(1)],
+    delivery: certain(wait),
+    shelf_limit: 12,
+    stock,
+    arrival: certain(road),
+  }
+}
+
+test "what's sent is added to the stock that's left, and saves nothing before it comes" {
+  expect if_sent(one_a_day(2, 6, stock: 3), 6)
+    == ([3.0, 2.0, 1.0, 0.0, 0.0, 0.0], Shortfall { early_loss: 0.0, need: Tail {} })
+  expect if_sent(one_a_day(2, 6, stock: 1), 6)
+    == ([5.0, 4.0, 3.0, 2.0, 1.0, 1.0], Shortfall { early_loss: 1.0, need: Tail {} })
+}
+
+fn lumpy_on_the_road() -> Store {
+  Store { ..lumpy(stock: 2), delivery: [0.0, 0.0, 0.5, 0.5], arrival: [0.25, 0.5, 0.25] }
+}
+
+test "need beyond the buffer's end is reported, and counted in the lost sales" {
+  (lost_sales, shortfall) = if_sent(lumpy_on_the_road(), 3)
+  expect lost_sales == [1.484375, 1.154296875, 0.82421875] and shortfall.early_loss == 0.53125
+  expect shortfall.need == Tail { probability: 0.095703125, lost_sales: 0.197265625 }
+  expect if_sent(lumpy_on_the_road(), 0).1
+    == Shortfall { early_loss: 0.53125, need: Tail { probability: 1.0, lost_sales: 0.953125 } }
+}
+
+test "with no wait, what's sent counts as stock" (sample: Sample, size: Small) {
+  store = Store { ..sample.store(), arrival: each([], [1.0], [1.0, 0.0, 0.0]) }
+  var by_stock = List.filled(store.stock + size + 1, 7.0)
+  need = expected_lost_sales(store, edit by_stock)
+  (lost_sales, shortfall) = if_sent(store, size + 1)
+  expect lost_sales == by_stock[store.stock..] and shortfall == Shortfall { early_loss: 0.0, need }
+}
+
+fn prospects_of(store: Store) -> model.Prospects {
+  model.with_arrival(store.daily_sales, store.delivery, store.arrival, store.stock)
+}
+
+fn expect_sent_agrees(store: Store, size: Size) {
+  all = prospects_of(store)
+  (lost_sales, shortfall) = if_sent(store, size)
+  expect model.is_close(shortfall.early_loss, all.early_loss())
+  expect model.is_close(shortfall.need.probability, model.chance(all.need, units => units >= size))
+  expect model.is_close(shortfall.need.lost_sales, model.lost_sales(all.need, size))
+  for sent, lost in lost_sales { expect model.is_close(lost, all.lost_if_sent(sent)) }
+}
+
+test "the lost sales for each amount that's sent agree with the model" (
+  sample: Sample,
+  arrival: model.Weights,
+  size: Small,
+) {
+  expect_sent_agrees(Store { ..sample.store(), arrival: model.shares(arrival) }, size)
+}
+
+test "an arrival during a wait of weeks agrees with the model" (seed: u64) {
+  var rng = random.new(seed)
+  store = store_of(model.any_forecast(edit rng), u32(rng.below(40)))
+  expect_sent_agrees(Store { ..store, arrival: model.any_arrival(edit rng) }, rng.below(200))
+}
+
+// Six of these can be multiplied, for four days, a delivery and an arrival.
+type Rarer = Int where 0 <= it <= 165
+type Rarers = List<Rarer> where 1 <= it.size <= 5
+
+fn rare_shares(rarities: Rarers) -> List<F64> {
+  weights = rarities.map(rarity => F64(0.5).powi(rarity))
+  weights.map(weight => weight / weights.sum())
+}
+
+test "rare sales, delays and arrivals agree with the model" (
+  days: [Rarers; 3],
+  waits: Rarers,
+  roads: Rarers,
+  stock: Small,
+  size: Small,
+) {
+  daily_sales = days.map(day => rare_shares(day))
+  (delivery, arrival) = (rare_shares(waits), rare_shares(roads))
+  expect_sent_agrees(Store { daily_sales, delivery, shelf_limit: 0, stock, arrival }, size)
+}
+
+test "a tiny chance of arriving in time, or too late, is kept" {
+  tiny = tiny_chance()
+  expect if_sent(Store { ..one_a_day(0, 3), arrival: [0.0, tiny, 0.0, 1.0] }, 1).1
+    == Shortfall { early_loss: 3.0, need: Tail { probability: tiny, lost_sales: tiny } }
+  expect if_sent(Store { ..one_a_day(0, 3), arrival: [1.0, 0.0, 0.0, 0.0, tiny] }, 4)
+    == ([3.0, 2.0, 1.0, 3.0 * tiny], Shortfall { early_loss: 3.0 * tiny, need: Tail {} })
+}
+
+test "an arrival's rounding is scaled away, and zeros at its end change nothing" {
+  half = each(0.4999996, 0.5000004)
+  expect if_sent(Store { ..lumpy(), arrival: [half, half] + List.filled(each(0, 9), 0.0) }, 3)
+    == if_sent(Store { ..lumpy(), arrival: [0.5, 0.5] }, 3)
 }
