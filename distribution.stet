@@ -44,6 +44,8 @@ pub spec fn Distribution.demand(self) -> Demand {
 
 // A distribution that has no probability in it yet.
 pub fn Distribution.empty(limit: Size) -> Distribution {
+  claim result.limit == limit and identical(result.demand(), formula.nothing())
+
   Distribution { limit, probabilities: [], overflow: Tail {} }
 }
 
@@ -141,6 +143,9 @@ pub fn Distribution.before_delivery(days: [Day], delivery: [F64], limit: Size) -
 pub fn Distribution.add_share(edit self, other: Distribution, share: F64) {
   require other.limit == @limit
 
+  claim @limit == old @limit
+  claim identical(@demand(), formula.or_demand((old self).demand(), other.demand(), share))
+
   @probabilities.grow_to(other.probabilities.size, 0.0)
   for units, chance in other.probabilities { @probabilities[units] += share * chance }
   @overflow.probability += share * other.overflow.probability
@@ -150,6 +155,9 @@ pub fn Distribution.add_share(edit self, other: Distribution, share: F64) {
 // Counts all that overflowed as the largest demand that fits, in a buffer with room to grow.
 pub fn Distribution.held_below_limit(self, new_limit: Size) -> Distribution {
   require 0 < @limit <= new_limit
+
+  claim result.limit == new_limit
+  claim identical(result.demand(), formula.held_to(@demand(), @limit - 1))
 
   var probabilities = @probabilities
   if @overflow.probability > 0.0 {

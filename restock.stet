@@ -9,7 +9,7 @@ import ./shelf {
   CaseSize, Outlook, Shelf, bid_at, fits, is_clearly_less, is_sure_to_sell, outlook_at,
   rounding_keeps_apart, saving_at,
 }
-import ./store { Problem, Store, demand_of, is_first_problem, is_usable }
+import ./store { Problem, Store, demand_of, is_first_problem, is_usable, parts_of }
 
 // Sets `probabilities[n]` to the probability that demand before the next delivery is exactly n
 // units. Returns the tail at `probabilities.size`, which is all that the buffer has no room for.
@@ -101,11 +101,29 @@ pub data Shortfall {
 // sent n units, given when they may arrive. That includes the early loss, and ignores the shelf
 // limit. Need beyond the buffer's end is counted in full.
 export fn lost_sales_if_sent(store: Store, edit lost_sales: [F64]) -> Shortfall fails Problem {
+  spec size = (old lost_sales).size
+  spec wanted = parts_of(store, store.stock + max(size, 1))
+  spec beyond = formula.tail(wanted.servable, store.stock + size)
+
   claim never panics
   claim terminates
   claim succeeds == is_usable(store)
   claim if fails problem { is_first_problem(store, problem) }
   claim if fails { identical(lost_sales, old lost_sales) }
+  claim if succeeds {
+    identical(result.early_loss, wanted.early_loss)
+      and identical(
+        result.need.probability,
+        if size == 0 { 1.0 } else { capped(beyond.probability) },
+      )
+      and identical(result.need.lost_sales, beyond.lost_sales)
+  }
+
+  claim if succeeds {
+    every sent in 0..size {
+      identical(lost_sales[sent], formula.lost_at(wanted, store.stock + sent))
+    }
+  }
 
   split = store.split(store.stock + max(lost_sales.size, 1))
   tails = split.servable.tails()

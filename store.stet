@@ -1,7 +1,7 @@
 // What the planning job knows about one store, and the checks on it.
 
 import ./distribution { Day, Distribution }
-import ./formula { Demand }
+import ./formula { Demand, Journey, Parts }
 import ./transit { Split }
 
 // One product at one store. Sales, stock and the shelf limit are all in single units.
@@ -182,9 +182,31 @@ pub fn Store.demand(self, limit: Size) -> Distribution fails Problem {
   Distribution.before_delivery(days, Distribution.of_weights(@delivery).probabilities, limit)
 }
 
-// That demand, split at the arrival of the cases.
+// What `Store.split` has to work out.
+pub spec fn parts_of(store: Store, limit: Int) -> Parts {
+  arrival = formula.shares(store.arrival)
+  if arrival.size <= 1 { return formula.with_no_wait(demand_of(store, limit)) }
+
+  journey = Journey {
+    days: store.daily_sales.map(weights => formula.shares(weights)),
+    delivery: formula.shares(store.delivery),
+    arrival,
+    stock: store.stock,
+    limit,
+  }
+
+  formula.delivered(journey, journey.delivery.size)
+}
+
+// The demand before the next delivery, split at the arrival of the cases.
 pub fn Store.split(self, limit: Size) -> Split fails Problem {
   require @stock < limit
+
+  claim succeeds == is_usable(self)
+  claim if fails problem { is_first_problem(self, problem) }
+  claim if succeeds {
+    result.servable.limit == limit and identical(result.parts(), parts_of(self, limit))
+  }
 
   @validate()
   days = @daily_sales.map(weights => Day.of_weights(weights))

@@ -3,7 +3,8 @@
 // As in distribution.stet, every result is made by adding and multiplying numbers that aren't
 // negative. Taking the early loss away from the whole demand would round a small saving to nothing.
 
-import ./distribution { Day, Distribution }
+import ./distribution { Day, Distribution, Tail }
+import ./formula { Journey, Parts }
 
 // Demand that finds the shelf empty before the cases arrive is lost, whatever is sent. This keeps
 // it apart from the rest.
@@ -17,8 +18,23 @@ pub data Split {
   need_after_loss: Distribution,
 }
 
+pub spec fn Split.parts(self) -> Parts {
+  Parts {
+    early_loss: @early_loss,
+    servable: @servable.demand(),
+    need_after_loss: @need_after_loss.demand(),
+  }
+}
+
+spec fn Split.has_limits(self, stock: Int, limit: Int) -> Bool {
+  @servable.limit == limit and @need_after_loss.limit == limit - stock
+}
+
 // The split for cases that are on the shelf now.
 pub fn Split.with_no_wait(take demand: Distribution) -> Split {
+  claim result.servable.limit == (old demand).limit
+  claim identical(result.parts(), formula.with_no_wait((old demand).demand()))
+
   Split { early_loss: 0.0, servable: demand, need_after_loss: Distribution.empty(0) }
 }
 
@@ -31,7 +47,20 @@ pub fn Split.of(
   stock: Size,
   limit: Size,
 ) -> Split {
-  require days.size > 0, stock < limit, arrival.probabilities.size == arrival.limit
+  require days.size > 0, stock < limit
+  proved require arrival.probabilities.size == arrival.limit
+    and identical(arrival.overflow, Tail {})
+
+  spec journey = Journey {
+    days: days.map(day => day.probabilities),
+    delivery,
+    arrival: arrival.probabilities,
+    stock,
+    limit,
+  }
+
+  claim result.servable.limit == limit
+  claim identical(result.parts(), formula.delivered(journey, delivery.size))
 
   not_yet_arrived = arrival.tails()
 
@@ -42,11 +71,11 @@ pub fn Split.of(
   // The outcomes in which the cases have come by now, and those in which the delivery has.
   var arrived = Split.empty(stock, limit), delivered = Split.empty(stock, limit)
   for wait, chance in delivery {
-    if wait > 0 {
-      day = days[(wait - 1) % days.size]
-      arrived.add_day(day)
-      if wait < arrival.limit { so_far.add_day(day) }
-    }
+    invariant so_far.limit == stock + 1
+    invariant arrived.has_limits(stock, limit) and delivered.has_limits(stock, limit)
+    invariant if wait < arrival.limit { identical(so_far.demand(), formula.so_far(journey, wait)) }
+    invariant identical(arrived.parts(), formula.arrived(journey, wait))
+    invariant identical(delivered.parts(), formula.delivered(journey, wait))
 
     delivered.add_share(arrived, chance)
     if wait < arrival.limit {
@@ -54,6 +83,12 @@ pub fn Split.of(
       delivered.add_arrival(so_far, chance * not_yet_arrived.at(wait).probability)
       arrived.add_arrival(so_far, arrival.probabilities[wait])
     }
+
+    if wait + 1 == delivery.size { break }
+
+    day = days[wait % days.size]
+    arrived.add_day(day)
+    if wait + 1 < arrival.limit { so_far.add_day(day) }
   }
 
   delivered
@@ -71,11 +106,27 @@ fn Split.empty(stock: Size, limit: Size) -> Split {
 
 // Adds a day of sales that comes after the arrival.
 fn Split.add_day(edit self, day: Day) {
+  spec limit = (old self).servable.limit
+  spec stock = limit - (old self).need_after_loss.limit
+
+  claim @has_limits(stock, limit)
+  claim identical(
+    @parts(),
+    formula.parts_plus_day((old self).parts(), day.probabilities, stock, limit),
+  )
+
   @servable.add_day(day)
   @need_after_loss.add_day(day)
 }
 
 fn Split.add_share(edit self, other: Split, share: F64) {
+  require other.servable.limit == @servable.limit
+  require other.need_after_loss.limit == @need_after_loss.limit
+
+  claim @servable.limit == other.servable.limit
+  claim @need_after_loss.limit == other.need_after_loss.limit
+  claim identical(@parts(), formula.or_parts((old self).parts(), other.parts(), share))
+
   if share == 0.0 { return }
 
   @early_loss += share * other.early_loss
@@ -85,6 +136,18 @@ fn Split.add_share(edit self, other: Split, share: F64) {
 
 // Adds the chance that the cases arrive now, after a demand whose limit is one above the stock.
 fn Split.add_arrival(edit self, so_far: Distribution, chance: F64) {
+  require 0 < so_far.limit <= @servable.limit
+  require @need_after_loss.limit == @servable.limit - (so_far.limit - 1)
+
+  spec stock = so_far.limit - 1
+  spec limit = (old self).servable.limit
+
+  claim @has_limits(stock, limit)
+  claim identical(
+    @parts(),
+    formula.or_arrival((old self).parts(), so_far.demand(), chance, stock, limit),
+  )
+
   if chance == 0.0 { return }
 
   // The overflow's own lost sales leave out the first unit that was lost.

@@ -1,4 +1,3 @@
-import ./distribution { Tail }
 import ./model
 
 fn split(
