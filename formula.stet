@@ -146,6 +146,13 @@ pub spec data Journey {
 // outcomes where a sale is lost early.
 pub spec data Parts { early_loss: F64, servable: Demand, need_after_loss: Demand }
 
+// This allows NaN too.
+pub spec fn are_not_negative(parts: Parts) -> Bool {
+  not parts.early_loss < 0.0
+    and has_no_negatives(parts.servable)
+    and has_no_negatives(parts.need_after_loss)
+}
+
 pub spec fn with_no_wait(demand: Demand) -> Parts {
   Parts { early_loss: 0.0, servable: demand, need_after_loss: nothing() }
 }
@@ -247,4 +254,12 @@ pub spec fn held_to(demand: Demand, stock: Int) -> Demand {
 // The expected lost sales once the stock and what's sent add up to `level`.
 pub spec fn lost_at(parts: Parts, level: Int) -> F64 {
   parts.early_loss + tail(parts.servable, level).lost_sales
+}
+
+// The chance of losing any sale: either the need is more than what's sent, or it's met but a sale
+// was lost early.
+pub spec fn shortage(parts: Parts, stock: Int, sent: Int) -> F64 {
+  needs = parts.need_after_loss.probabilities
+  tail(parts.servable, stock + sent + 1).probability
+    + needs[..(sent + 1).clamp(0, needs.size)].sum()
 }

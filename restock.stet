@@ -153,8 +153,9 @@ BadStore is Shown {
 }
 
 // Divides `supply` cases of `case_size` units among the stores, and sets `cases[n]` to the number
-// for `stores[n]`. Each goes to the store with room where it saves the most expected sales, to
-// about nine digits. A tie goes to the store that has been given fewer, and then the earlier one.
+// for `stores[n]`. Each goes to the store with room where it saves the most expected sales,
+// given when it may arrive, to about nine digits. A tie goes to the store that has been given
+// fewer, and then the earlier one.
 export fn allocate(stores: [Store], supply: u32, case_size: CaseSize, edit cases: [u32]) -> Plan
     fails BadStore {
   require cases.size == stores.size, "cases needs one item for each store"

@@ -189,6 +189,7 @@ fn least_loss(samples: [Sample], supply: Int, case_size: Int) -> F64 {
 }
 
 fn expect_outlook(outlook: Outlook, all: [model.Outcome], before: Int, after: Int) {
+  expect outlook.early_loss == 0.0
   expect model.is_close(outlook.lost_sales_before, model.lost_sales(all, before))
   expect model.is_close(outlook.lost_sales_after, model.lost_sales(all, after))
   expect model.is_close(outlook.shortage_probability, model.chance(all, units => units > after))
@@ -587,4 +588,119 @@ test "an arrival's rounding is scaled away, and zeros at its end change nothing"
   half = each(0.4999996, 0.5000004)
   expect if_sent(Store { ..lumpy(), arrival: [half, half] + List.filled(each(0, 9), 0.0) }, 3)
     == if_sent(Store { ..lumpy(), arrival: [0.5, 0.5] }, 3)
+}
+
+fn outlooks(stores: [Store], supply: u32, case_size: CaseSize = 4) -> List<Outlook> {
+  var cases = List.filled(stores.size, u32(99))
+  allocate(stores, supply, case_size, edit cases).outlooks
+}
+
+fn outlook(before: F64, after: F64, early_loss: F64, shortage_probability: F64) -> Outlook {
+  Outlook { lost_sales_before: before, lost_sales_after: after, early_loss, shortage_probability }
+}
+
+test "a case goes to the store that it reaches sooner" {
+  stores = [one_a_day(3, 4), one_a_day(1, 4)]
+  expect allocated(stores, 1, 4) == ([0, 1], 0)
+  expect outlooks(stores, 1) == [outlook(4.0, 4.0, 3.0, 1.0), outlook(4.0, 1.0, 1.0, 1.0)]
+
+  now = stores.map(store => Store { ..store, arrival: [] })
+  expect allocated(now, 1, 4) == ([1, 0], 0)
+  expect outlooks(now, 1) == [outlook(4.0, 0.0, 0.0, 0.0), outlook(4.0, 4.0, 0.0, 1.0)]
+}
+
+test "a shortage is any sale that's lost, early or late" {
+  expect outlooks([lumpy_on_the_road()], 1) == [outlook(1.484375, 0.6328125, 0.53125, 0.2734375)]
+}
+
+test "a store is still eligible if its cases can't come in time" {
+  stores = [one_a_day(4, 4), one_a_day(9, 4), Store { ..one_a_day(3, 4), shelf_limit: 4 }]
+  expect allocated(stores, 1, 4) == ([0, 0, 1], 0)
+  expect allocated(stores, 4, 4) == ([2, 1, 1], 0)
+
+  unhelped = outlook(4.0, 4.0, 4.0, 1.0)
+  expect outlooks(stores, 4) == [unhelped, unhelped, outlook(4.0, 3.0, 3.0, 1.0)]
+}
+
+test "the histograms run on through the arrival, and room goes by today's stock" {
+  low = Store { ..one_a_day(1, 4, stock: 2), daily_sales: [certain(5), certain(0), certain(1)] }
+  expect allocated([low], 3, 4) == ([2], 1)
+  expect outlooks([low], 3) == [outlook(9.0, 3.0, 3.0, 1.0)]
+
+  high = Store { ..low, stock: 5 }
+  expect allocated([high], 3, 4) == ([1], 2)
+  expect outlooks([high], 3) == [outlook(6.0, 2.0, 0.0, 1.0)]
+}
+
+test "cases that are sure to sell take turns, whenever they arrive" {
+  arrivals: List<List<F64>> = [[0.0, 0.0, 0.1, 0.2, 0.7], [0.0, 0.3, 0.7], []]
+  var stores = arrivals.map(arrival => {
+    Store { daily_sales: [certain(10)], delivery: certain(7), shelf_limit: 24, stock: 0, arrival }
+  })
+
+  expect allocated(stores, 4, 4) == ([2, 1, 1], 0)
+  for n, early_loss in [36.0, 17.0, 0.0] {
+    expect outlooks(stores, 4)[n].early_loss.is_near(early_loss, 1e-12)
+  }
+
+  stores[0].arrival = [0.0, 0.999, 0.0, 0.0, 0.0, 0.0, 0.0, 0.001]
+  expect allocated(stores, 4, 4) == ([0, 2, 2], 0)
+  expect outlooks(stores, 4)[0].early_loss.is_near(10.06, 1e-12)
+}
+
+test "an arrival before any sale is the same as none" {
+  second = Store { ..lumpy(stock: 2), arrival: each([], [1.0], [1.0, 0.0, 0.0]) }
+  stores = [Store { ..second, daily_sales: [certain(1)] }, second]
+  expect allocated(stores, 1, 4) == ([0, 1], 0)
+  expect outlooks(stores, 1)[1] == outlook(0.8125, 0.0625, 0.0, 0.03125)
+}
+
+test "the smallest chance of arriving in time beats none, however large the early loss" {
+  in_time = Store { ..one_a_day(0, 1000), arrival: [0.0, tiny_chance()] + certain(1000) }
+  expect allocated([one_a_day(1000, 1000), in_time], 2, 4) == ([0, 2], 0)
+}
+
+// Checks each outlook, and that no case would save more elsewhere, by the model's savings.
+fn expect_best_use(stores: [Store], supply: u32, case_size: CaseSize) {
+  var cases = List.filled(stores.size, u32(99)), worst_given = F64.infinity(), best_refused = 0.0
+  plan = allocate(stores, supply, case_size, edit cases)
+  for n, store in stores {
+    all = prospects_of(store)
+    sent = Int(cases[n] * case_size)
+    expect model.is_close(plan.outlooks[n].lost_sales_before, all.lost_if_sent(0))
+    expect model.is_close(plan.outlooks[n].lost_sales_after, all.lost_if_sent(sent))
+    expect model.is_close(plan.outlooks[n].early_loss, all.early_loss())
+    expect model.is_close(plan.outlooks[n].shortage_probability, all.shortage_if_sent(sent))
+    if sent > 0 {
+      worst_given = min(worst_given, model.saving(all.need, sent - case_size, case_size))
+    }
+
+    if store.stock + sent + case_size <= store.shelf_limit {
+      best_refused = max(best_refused, model.saving(all.need, sent, case_size))
+    }
+  }
+
+  // Savings that tie are less than two billionths apart.
+  expect worst_given >= best_refused * (1.0 - 2e-9)
+}
+
+test "each case goes where it saves the most, given when it may arrive" (
+  samples: [(Sample, model.Weights); 3],
+  supply: Small,
+  case_size: SmallCase,
+) {
+  stores =
+    samples.map(((sample, roads)) => Store { ..sample.store(), arrival: model.shares(roads) })
+  expect_best_use(stores, supply, case_size)
+}
+
+test "so do hundreds of cases, during waits of weeks" (seed: u64) {
+  var rng = random.new(seed)
+  stores = List.filled_by(2 + rng.below(2), _ => Store {
+    ..store_of(model.any_forecast(edit rng), u32(rng.below(20)), u32(rng.below(300))),
+    arrival: model.any_arrival(edit rng),
+  })
+
+  case_size = CaseSize(1 + rng.below(6))
+  expect_best_use(stores, u32(rng.below(400) / case_size), case_size)
 }

@@ -2,8 +2,8 @@
 
 import ./auction { Offer, Saving }
 import ./distribution { Tails, capped }
-import ./formula { Demand }
-import ./store { Problem, Store, demand_of, is_first_problem, is_usable }
+import ./formula { Parts }
+import ./store { Problem, Store, is_first_problem, is_usable, parts_of }
 
 // The units in a case.
 pub type CaseSize = u32 where it >= 1
@@ -14,7 +14,10 @@ pub data Outlook {
   lost_sales_before: F64,
   // The expected lost sales with the cases that it was allocated.
   lost_sales_after: F64,
-  // The probability that it loses any sale, with the cases that it was allocated.
+  // The expected sales that are lost before the arrival or the next delivery, whichever comes
+  // first. Both of the numbers above include it.
+  early_loss: F64,
+  // The probability that it loses any sale, early or late, with the cases that it was allocated.
   shortage_probability: F64,
 }
 
@@ -24,28 +27,33 @@ pub type Shelf {
   pub readonly case_size: CaseSize,
   // The whole cases that fit.
   pub readonly room: u32,
+  // These are the parts of a `Split`. The tails are those of the servable demand.
+  early_loss: F64,
   tails: Tails,
+  need_after_loss: List<F64>,
 }
   claim Int(@stock) + Int(@room) * Int(@case_size) < @tails.limit
-  claim @stock == @store.stock and identical(@tails.demand, shelf_demand(@store, @case_size))
-  claim formula.has_no_negatives(@tails.demand)
+  claim @stock == @store.stock and formula.are_not_negative(shelf_parts(@store, @case_size))
+  claim identical(@early_loss, shelf_parts(@store, @case_size).early_loss)
+  claim identical(@tails.demand, shelf_parts(@store, @case_size).servable)
+  claim identical(@need_after_loss, shelf_parts(@store, @case_size).need_after_loss.probabilities)
 
 // Whether a store's shelf can hold its stock and this many cases.
 pub spec fn fits(store: Store, cases: Int, case_size: Int) -> Bool {
   store.stock + cases * case_size <= store.shelf_limit
 }
 
-// A store's demand, in a list that goes up to the most that whole cases could put on its shelf.
-spec fn shelf_demand(store: Store, case_size: CaseSize) -> Demand {
+// A store's demand, in lists that go up to the most that whole cases could put on its shelf.
+spec fn shelf_parts(store: Store, case_size: CaseSize) -> Parts {
   room = max(0, store.shelf_limit - store.stock) / case_size
-  demand_of(store, store.stock + room * case_size + 1)
+  parts_of(store, store.stock + room * case_size + 1)
 }
 
 // The expected sales that one more case saves at a store that has been given `given` of them.
 pub spec fn saving_at(store: Store, given: Int, case_size: CaseSize) -> F64 {
   claim if is_usable(store) { not result < 0.0 }
 
-  demand = shelf_demand(store, case_size)
+  demand = shelf_parts(store, case_size).servable
   stock = store.stock + given * case_size
   if is_usable(store) {
     proof formula.saved_is_not_negative(demand, stock, stock + case_size)
@@ -71,12 +79,12 @@ pub spec fn is_clearly_less(saving: F64, other: F64, case_size: CaseSize) -> Boo
 }
 
 pub spec fn outlook_at(store: Store, cases: Int, case_size: CaseSize) -> Outlook {
-  demand = shelf_demand(store, case_size)
-  stock = store.stock + cases * case_size
+  parts = shelf_parts(store, case_size)
   Outlook {
-    lost_sales_before: formula.tail(demand, store.stock).lost_sales,
-    lost_sales_after: formula.tail(demand, stock).lost_sales,
-    shortage_probability: capped(formula.tail(demand, stock + 1).probability),
+    lost_sales_before: formula.lost_at(parts, store.stock),
+    lost_sales_after: formula.lost_at(parts, store.stock + cases * case_size),
+    early_loss: parts.early_loss,
+    shortage_probability: capped(formula.shortage(parts, store.stock, cases * case_size)),
   }
 }
 
@@ -98,8 +106,16 @@ pub fn Shelf.of(store: Store, case_size: CaseSize) -> Shelf fails Problem {
 
   // No case can meet demand beyond a full shelf, so the overflow says all that's needed about it.
   fullest = Int(store.stock) + Int(room) * Int(case_size)
-  tails = store.demand(fullest + 1).tails()
-  Shelf { store: proof_only(store), stock: store.stock, case_size, room, tails }
+  split = store.split(fullest + 1)
+  Shelf {
+    store: proof_only(store),
+    stock: store.stock,
+    case_size,
+    room,
+    early_loss: split.early_loss,
+    tails: split.servable.tails(),
+    need_after_loss: split.need_after_loss.probabilities,
+  }
 }
 
 fn Shelf.level(self, cases: u32) -> Size {
@@ -182,9 +198,13 @@ pub fn Shelf.outlook(self, cases: u32) -> Outlook {
 
   level = @level(cases)
   proof formula.tail_is_not_negative(@tails.demand, level + 1)
+
+  // Either the need is more than what's sent, or it's met but a sale was lost early.
+  only_early = @need_after_loss.first_items(level - @stock + 1).sum()
   Outlook {
-    lost_sales_before: @tails.at(@stock).lost_sales,
-    lost_sales_after: @tails.at(level).lost_sales,
-    shortage_probability: capped(@tails.at(level + 1).probability),
+    lost_sales_before: @early_loss + @tails.at(@stock).lost_sales,
+    lost_sales_after: @early_loss + @tails.at(level).lost_sales,
+    early_loss: @early_loss,
+    shortage_probability: capped(@tails.at(level + 1).probability + only_early),
   }
 }

@@ -20,8 +20,12 @@ test "a case saves the chance that each of its units sells" {
 }
 
 test "demand beyond the shelf limit is in the outlook" {
-  expect shelf(1, 4, 3).outlook(1)
-    == Outlook { lost_sales_before: 3.25, lost_sales_after: 1.0, shortage_probability: 0.25 }
+  expect shelf(1, 4, 3).outlook(1) == Outlook {
+    lost_sales_before: 3.25,
+    lost_sales_after: 1.0,
+    early_loss: 0.0,
+    shortage_probability: 0.25,
+  }
 }
 
 test "the largest numbers need no more room than the demand does" {

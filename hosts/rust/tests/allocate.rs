@@ -18,7 +18,12 @@ fn the_emptier_store_comes_first() {
     assert_eq!((cases, plan.leftover), ([0, 1], 0));
     assert_eq!(
         plan.outlooks[1],
-        Outlook { lost_sales_before: 4.0, lost_sales_after: 1.0, shortage_probability: 0.25 }
+        Outlook {
+            lost_sales_before: 4.0,
+            lost_sales_after: 1.0,
+            early_loss: 0.0,
+            shortage_probability: 0.25
+        }
     );
 }
 
