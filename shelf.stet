@@ -200,11 +200,12 @@ pub fn Shelf.outlook(self, cases: u32) -> Outlook {
   proof formula.tail_is_not_negative(@tails.demand, level + 1)
 
   // Either the need is more than what's sent, or it's met but a sale was lost early.
-  only_early = @need_after_loss.first_items(level - @stock + 1).sum()
+  met = @need_after_loss.first_items(Int(cases) * Int(@case_size) + 1)
+  proof formula.sum_is_not_negative(met)
   Outlook {
     lost_sales_before: @early_loss + @tails.at(@stock).lost_sales,
     lost_sales_after: @early_loss + @tails.at(level).lost_sales,
     early_loss: @early_loss,
-    shortage_probability: capped(@tails.at(level + 1).probability + only_early),
+    shortage_probability: capped(@tails.at(level + 1).probability + met.sum()),
   }
 }

@@ -184,6 +184,8 @@ pub fn Store.demand(self, limit: Size) -> Distribution fails Problem {
 
 // What `Store.split` has to work out.
 pub spec fn parts_of(store: Store, limit: Int) -> Parts {
+  claim if is_usable(store) { formula.are_not_negative(result) }
+
   arrival = formula.shares(store.arrival)
   if arrival.size <= 1 { return formula.with_no_wait(demand_of(store, limit)) }
 
@@ -193,6 +195,15 @@ pub spec fn parts_of(store: Store, limit: Int) -> Parts {
     arrival,
     stock: store.stock,
     limit,
+  }
+
+  prove if is_usable(store) {
+    formula.are_not_negative(formula.delivered(journey, journey.delivery.size))
+  } by {
+    prove every day in journey.days { formula.none_negative(day) }
+    prove formula.none_negative(journey.delivery)
+    prove formula.none_negative(arrival)
+    formula.delivered_is_not_negative(journey, journey.delivery.size)
   }
 
   formula.delivered(journey, journey.delivery.size)

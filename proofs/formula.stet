@@ -106,3 +106,94 @@ pub proof fn nothing_more_is_saved(demand: Demand, low: Int, high: Int, from: In
     nothing_more_is_saved(demand, low, high, from, to - 1)
   }
 }
+
+proof fn mixing_adds_no_negatives(demand: Demand, other: Demand, chance: F64) {
+  require has_no_negatives(demand), has_no_negatives(other), not chance < 0.0
+
+  claim has_no_negatives(or_demand(demand, other, chance))
+}
+
+proof fn arrival_adds_no_negatives(
+  parts: Parts,
+  before: Demand,
+  chance: F64,
+  stock: Int,
+  limit: Int,
+) {
+  require are_not_negative(parts), has_no_negatives(before), not chance < 0.0
+
+  claim are_not_negative(or_arrival(parts, before, chance, stock, limit))
+
+  mixing_adds_no_negatives(parts.servable, held_to(before, stock), chance)
+}
+
+proof fn so_far_has_no_negatives(journey: Journey, wait: Int) {
+  require every day in journey.days { none_negative(day) }
+  decreases wait
+
+  claim has_no_negatives(so_far(journey, wait))
+
+  Journey { days, stock, .. } = journey
+  if wait > 0 and days.size > 0 {
+    so_far_has_no_negatives(journey, wait - 1)
+    day_adds_no_negatives(so_far(journey, wait - 1), days[(wait - 1) % days.size], stock + 1)
+  }
+}
+
+proof fn arrived_is_not_negative(journey: Journey, wait: Int) {
+  require every day in journey.days { none_negative(day) }, none_negative(journey.arrival)
+  decreases wait
+
+  claim are_not_negative(arrived(journey, wait))
+
+  Journey { days, arrival, stock, limit, .. } = journey
+  if wait > 0 and days.size > 0 {
+    today = wait - 1
+    chance = arrival.get(today) else 0.0
+    arrived_is_not_negative(journey, today)
+    so_far_has_no_negatives(journey, today)
+    arrival_adds_no_negatives(arrived(journey, today), so_far(journey, today), chance, stock, limit)
+
+    morning = or_arrival(arrived(journey, today), so_far(journey, today), chance, stock, limit)
+    day_adds_no_negatives(morning.servable, days[today % days.size], limit)
+    day_adds_no_negatives(morning.need_after_loss, days[today % days.size], limit - stock)
+  }
+}
+
+pub proof fn delivered_is_not_negative(journey: Journey, end: Int) {
+  require every day in journey.days { none_negative(day) }
+  require none_negative(journey.delivery), none_negative(journey.arrival)
+  decreases end
+
+  claim are_not_negative(delivered(journey, end))
+
+  if 0 < end <= journey.delivery.size {
+    wait = end - 1
+    (earlier, come, chance) =
+      (delivered(journey, wait), arrived(journey, wait), journey.delivery[wait])
+    delivered_is_not_negative(journey, wait)
+    arrived_is_not_negative(journey, wait)
+    mixing_adds_no_negatives(earlier.servable, come.servable, chance)
+    mixing_adds_no_negatives(earlier.need_after_loss, come.need_after_loss, chance)
+
+    roads = Demand { probabilities: journey.arrival, overflow: Tail {} }
+    tail_is_not_negative(roads, wait)
+    so_far_has_no_negatives(journey, wait)
+    arrival_adds_no_negatives(
+      or_parts(earlier, come, chance),
+      so_far(journey, wait),
+      chance * tail(roads, wait).probability,
+      journey.stock,
+      journey.limit,
+    )
+  }
+}
+
+pub proof fn sum_is_not_negative(chances: [F64]) {
+  require none_negative(chances)
+  decreases chances.size
+
+  claim not chances.sum() < 0.0
+
+  if chances.size > 0 { sum_is_not_negative(chances[..chances.size - 1]) }
+}
