@@ -258,7 +258,8 @@ pub spec fn lost_at(parts: Parts, level: Int) -> F64 {
 
 // The chance of losing any sale: either the need is more than what's sent, or it's met but a sale
 // was lost early.
-pub spec fn shortage(parts: Parts, stock: Int, sent: Size) -> F64 {
+pub spec fn shortage(parts: Parts, stock: Int, sent: Int) -> F64 {
   needs = parts.need_after_loss.probabilities
-  tail(parts.servable, stock + sent + 1).probability + needs.first_items(sent + 1).sum()
+  met = needs[..min(max(0, sent + 1), needs.size)]
+  tail(parts.servable, stock + sent + 1).probability + met.sum()
 }

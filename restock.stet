@@ -6,8 +6,8 @@ import ./auction
 import ./distribution { Tail, capped }
 import ./formula
 import ./shelf {
-  CaseSize, Outlook, Shelf, bid_at, fits, is_clearly_less, is_sure_to_sell, outlook_at,
-  rounding_keeps_apart, saving_at,
+  CaseSize, Outlook, Shelf, bid_at, fits, is_clearly_less, is_no_worse, is_sure_to_sell,
+  more_cases_lose_no_more, outlook_at, rounding_keeps_apart, saving_at,
 }
 import ./store { Problem, Store, demand_of, is_first_problem, is_usable, parts_of }
 
@@ -125,8 +125,43 @@ export fn lost_sales_if_sent(store: Store, edit lost_sales: [F64]) -> Shortfall 
     }
   }
 
+  // **No probability is below 0 or above 1,** and no loss is negative.
+  claim if succeeds {
+    formula.is_probability(result.need.probability)
+      and not result.need.lost_sales < 0.0
+      and not result.early_loss < 0.0
+  }
+
+  // **Nothing that's sent saves a sale that was lost before it came,** and sending more never loses
+  // more. The tested claim rules out NaN too.
+  claim if succeeds {
+    every sent in 0..size {
+      not lost_sales[sent] < result.early_loss
+        and every fewer in 0..sent { not lost_sales[sent] > lost_sales[fewer] }
+    }
+  }
+
+  tested claim if succeeds {
+    every sent in 1..size {
+      result.early_loss <= lost_sales[sent] <= lost_sales[sent - 1]
+    }
+  }
+
+  claim if succeeds and store.arrival.size == 0 { result.early_loss == 0.0 }
+
   split = store.split(store.stock + max(lost_sales.size, 1))
   tails = split.servable.tails()
+  proof formula.tail_is_not_negative(wanted.servable, store.stock + size)
+  prove every sent in 0..size {
+    every fewer in 0..sent + 1 {
+      not formula.lost_at(wanted, store.stock + sent) < wanted.early_loss
+        and not formula.lost_at(wanted, store.stock + sent)
+          > formula.lost_at(wanted, store.stock + fewer)
+    }
+  } by {
+    formula.sending_more_loses_no_more(wanted, store.stock + fewer, store.stock + sent)
+  }
+
   for sent in 0..lost_sales.size {
     lost_sales[sent] = split.early_loss + tails.at(store.stock + sent).lost_sales
   }
@@ -260,6 +295,18 @@ export fn allocate(stores: [Store], supply: u32, case_size: CaseSize, edit cases
     every n in 0..stores.size {
       identical(result.outlooks[n], outlook_at(stores[n], cases[n], case_size))
     }
+  }
+
+  // **No case saves a sale that was lost before it came,** and no store loses more than it would
+  // with fewer cases, or with none.
+  claim if succeeds {
+    every n in 0..stores.size {
+      every fewer in 0..cases[n] + 1 {
+        is_no_worse(result.outlooks[n], outlook_at(stores[n], fewer, case_size))
+      }
+    }
+  } by {
+    more_cases_lose_no_more(stores[n], fewer, cases[n], case_size)
   }
 
   // **No probability is below 0 or above 1.**

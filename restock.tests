@@ -704,3 +704,43 @@ test "so do hundreds of cases, during waits of weeks" (seed: u64) {
   case_size = CaseSize(1 + rng.below(6))
   expect_best_use(stores, u32(rng.below(400) / case_size), case_size)
 }
+
+test "cases that can't come before the delivery save nothing at all" (
+  sample: Sample,
+  later: model.Weights,
+  case_size: SmallCase,
+) {
+  store = sample.store()
+  arrival = List.filled(store.delivery.size - 1, 0.0) + model.shares(later)
+  [unhelped] = outlooks([Store { ..store, arrival }], 12, case_size) else panic("one store")
+  expect unhelped.lost_sales_before == unhelped.early_loss == unhelped.lost_sales_after
+}
+
+fn wild_weights(exponents: Exponents) -> List<F64> {
+  weights = exponents.map(exponent => F64(2).pow(F64(exponent)))
+  weights.map(weight => weight / weights.sum())
+}
+
+test "arrivals of wildly different chances keep the rules" (
+  sales: Exponents,
+  waits: Exponents,
+  roads: Exponents,
+  stock: Small,
+  case_size: SmallCase,
+) {
+  wild = Store {
+    daily_sales: [wild_weights(sales)],
+    delivery: wild_weights(waits),
+    shelf_limit: 200,
+    stock,
+    arrival: wild_weights(roads),
+  }
+
+  // Savings that rounding had put out of order would panic here.
+  expect allocated([wild, wild], 40, case_size) == ([20, 20], 0)
+
+  found = outlooks([wild], 3, case_size)[0]
+  expect 0.0 <= found.early_loss <= found.lost_sales_after <= found.lost_sales_before
+  expect 0.0 <= found.shortage_probability <= 1.0
+  expect if_sent(wild, 20).1.early_loss == found.early_loss
+}

@@ -3,7 +3,7 @@
 import ./auction { Offer, Saving }
 import ./distribution { Tails, capped }
 import ./formula { Parts }
-import ./store { Problem, Store, is_first_problem, is_usable, parts_of }
+import ./store { Problem, Store, demand_of, is_first_problem, is_usable, parts_of }
 
 // The units in a case.
 pub type CaseSize = u32 where it >= 1
@@ -87,6 +87,49 @@ pub spec fn outlook_at(store: Store, cases: Int, case_size: CaseSize) -> Outlook
     shortage_probability: capped(formula.shortage(parts, store.stock, cases * case_size)),
   }
 }
+
+// Whether an outlook loses no less than its early loss, and no more than it would with no cases or
+// than another outlook does. This allows NaN, which only the tests rule out.
+pub spec fn is_no_worse(outlook: Outlook, other: Outlook) -> Bool {
+  not outlook.lost_sales_after < outlook.early_loss
+    and not outlook.lost_sales_before < outlook.early_loss
+    and not outlook.lost_sales_after > outlook.lost_sales_before
+    and not outlook.lost_sales_after > other.lost_sales_after
+}
+
+pub proof fn more_cases_lose_no_more(store: Store, fewer: Size, more: Size, case_size: CaseSize) {
+  require is_usable(store), fewer <= more
+
+  claim is_no_worse(outlook_at(store, more, case_size), outlook_at(store, fewer, case_size))
+
+  parts = shelf_parts(store, case_size)
+  level = store.stock + more * case_size
+  formula.sending_more_loses_no_more(parts, store.stock, store.stock)
+  formula.sending_more_loses_no_more(parts, store.stock, level)
+  formula.sending_more_loses_no_more(parts, store.stock + fewer * case_size, level)
+}
+
+// With no arrival list, cases count as stock: every number comes from the demand before the
+// delivery alone, and allowing for an arrival changes none of its digits.
+pub proof fn no_arrival_changes_nothing(store: Store, cases: Size, case_size: CaseSize) {
+  require store.arrival.size == 0
+
+  spec room = max(0, store.shelf_limit - store.stock) / case_size
+  spec demand = demand_of(store, store.stock + room * case_size + 1)
+  spec level = store.stock + cases * case_size
+  spec outlook = outlook_at(store, cases, case_size)
+
+  claim outlook.early_loss == 0.0
+  claim identical(
+    saving_at(store, cases, case_size),
+    formula.saved(demand, level, level + case_size),
+  )
+  claim is_same(outlook.lost_sales_before, formula.tail(demand, store.stock).lost_sales)
+  claim is_same(outlook.lost_sales_after, formula.tail(demand, level).lost_sales)
+  claim is_same(outlook.shortage_probability, capped(formula.tail(demand, level + 1).probability))
+}
+
+spec fn is_same(a: F64, b: F64) -> Bool { a == b or (a.is_nan() and b.is_nan()) }
 
 pub fn Shelf.of(store: Store, case_size: CaseSize) -> Shelf fails Problem {
   claim succeeds == is_usable(store)
@@ -200,7 +243,7 @@ pub fn Shelf.outlook(self, cases: u32) -> Outlook {
   proof formula.tail_is_not_negative(@tails.demand, level + 1)
 
   // Either the need is more than what's sent, or it's met but a sale was lost early.
-  met = @need_after_loss.first_items(Int(cases) * Int(@case_size) + 1)
+  met = @need_after_loss[..min(Int(cases) * Int(@case_size) + 1, @need_after_loss.size)]
   proof formula.sum_is_not_negative(met)
   Outlook {
     lost_sales_before: @early_loss + @tails.at(@stock).lost_sales,

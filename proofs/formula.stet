@@ -197,3 +197,25 @@ pub proof fn sum_is_not_negative(chances: [F64]) {
 
   if chances.size > 0 { sum_is_not_negative(chances[..chances.size - 1]) }
 }
+
+proof fn higher_levels_lose_no_more(demand: Demand, low: Int, high: Int) {
+  require has_no_negatives(demand), 0 <= low <= high
+  decreases high - low
+
+  claim tail(demand, low).lost_sales >= tail(demand, high).lost_sales
+    or tail(demand, low).lost_sales.is_nan()
+
+  tail_is_not_negative(demand, low)
+  tail_is_not_negative(demand, low + 1)
+  if low < high { higher_levels_lose_no_more(demand, low + 1, high) }
+}
+
+pub proof fn sending_more_loses_no_more(parts: Parts, low: Int, high: Int) {
+  require are_not_negative(parts), 0 <= low <= high
+
+  claim not lost_at(parts, high) > lost_at(parts, low)
+  claim not lost_at(parts, high) < parts.early_loss
+
+  tail_is_not_negative(parts.servable, high)
+  higher_levels_lose_no_more(parts.servable, low, high)
+}
