@@ -1,6 +1,6 @@
 //! A small planning job, which has five cases of four units for three stores.
 use std::error::Error;
-use stet_restock::{allocate, demand_before_delivery, Store};
+use stet_restock::{allocate, demand_before_delivery, lost_sales_if_sent, Store};
 
 fn main() -> Result<(), Box<dyn Error>> {
     // Of the last 20 days, how many sold 0, 1, 2… units. Both average one unit a day.
@@ -37,5 +37,11 @@ fn main() -> Result<(), Box<dyn Error>> {
     let mut probabilities = [0.0; 10];
     let tail = demand_before_delivery(&stores[1], &mut probabilities)?;
     println!("chance that lumpy is asked for 10 or more: {:.1}%", 100.0 * tail.probability);
+
+    // The same store, if its cases spend one or two days on the road.
+    let distant = Store { arrival: vec![0.0, 0.5, 0.5], ..stores[1].clone() };
+    let mut lost = [0.0; 9];
+    let early = lost_sales_if_sent(&distant, &mut lost)?.early_loss;
+    println!("with 8 units on the road, it loses {:.3}, and {early:.3} of that early", lost[8]);
     Ok(())
 }

@@ -1,6 +1,8 @@
 //! Inputs of a whole chain's size and beyond. Pass --nocapture to see how long they take.
 use std::time::Instant;
-use stet_restock::{allocate, demand_before_delivery, expected_lost_sales, stet, Store};
+use stet_restock::{
+    allocate, demand_before_delivery, expected_lost_sales, lost_sales_if_sent, stet, Store,
+};
 
 const CASE_SIZE: u32 = 6;
 
@@ -205,4 +207,117 @@ fn sure_cases_tie_after_years_of_days() {
         store.delivery.splice(0..0, vec![0.0; 10_000]);
     }
     check_two_each(&stores, CASE_SIZE);
+}
+
+/// The same stores, with cases that take from one day to a week to arrive.
+fn on_the_road(mut stores: Vec<Store>) -> Vec<Store> {
+    for (n, store) in stores.iter_mut().enumerate() {
+        store.arrival = vec![0.125; 8];
+        store.arrival[0] = 0.0;
+        store.arrival[1 + n % 7] = 0.25;
+    }
+    stores
+}
+
+/// Follows the stock on the shelf a day at a time, for each day of arrival, without the library.
+/// Returns the expected lost sales, the early loss and the chance of a shortage.
+fn plain_outlook(store: &Store, sent: usize) -> (f64, f64, f64) {
+    let (mut lost, mut early, mut shortage) = (0.0, 0.0, 0.0);
+    for (road, &chance) in store.arrival.iter().enumerate() {
+        // The probability of each stock with no sale lost so far, and with some lost.
+        let mut shelf = vec![[0.0; 2]; store.stock as usize + 1];
+        shelf[store.stock as usize][0] = chance;
+        for (day, weights) in (0..store.delivery.len()).zip(store.daily_sales.iter().cycle()) {
+            if day == road {
+                shelf.splice(0..0, vec![[0.0; 2]; sent]);
+            }
+
+            let whole: f64 = weights.iter().sum();
+            let counted: f64 = store.delivery[day + 1..].iter().sum();
+            let mut tonight = vec![[0.0; 2]; shelf.len()];
+            let mut lost_today = 0.0;
+            for (wanted, weight) in weights.iter().enumerate().filter(|(_, &weight)| weight > 0.0) {
+                for (stock, chances) in shelf.iter().enumerate() {
+                    let [never_short, was_short] = chances.map(|p| p * (weight / whole));
+                    if wanted <= stock {
+                        tonight[stock - wanted][0] += never_short;
+                        tonight[stock - wanted][1] += was_short;
+                    } else {
+                        tonight[0][1] += never_short + was_short;
+                        lost_today += (never_short + was_short) * (wanted - stock) as f64;
+                        shortage += counted * never_short;
+                    }
+                }
+            }
+
+            lost += counted * lost_today;
+            if day < road {
+                early += counted * lost_today;
+            }
+            shelf = tonight;
+        }
+    }
+    (lost, early, shortage)
+}
+
+#[test]
+fn a_large_chain_with_cases_on_the_road() {
+    let stores = on_the_road(chain(20_000, 25, 120));
+    let mut cases = vec![0; stores.len()];
+    let start = Instant::now();
+    let plan = allocate(&stores, 100_000, CASE_SIZE, &mut cases).unwrap();
+    println!("100000 cases on the road to 20000 stores: {:.0?}", start.elapsed());
+    assert_eq!((cases.iter().sum::<u32>(), plan.leftover), (100_000, 0));
+
+    let (mut worst_given, mut best_refused) = (f64::INFINITY, 0.0f64);
+    for ((store, &cases), outlook) in stores.iter().zip(&cases).zip(&plan.outlooks) {
+        let (sent, step) = ((cases * CASE_SIZE) as usize, CASE_SIZE as usize);
+        let (after, early, shortage) = plain_outlook(store, sent);
+        assert_close(outlook.lost_sales_before, lost_sales(&plain_demand(store), store.stock as _));
+        assert_close(outlook.lost_sales_after, after);
+        assert_close(outlook.early_loss, early);
+        assert_close(outlook.shortage_probability, shortage);
+
+        let mut lost = vec![0.0; sent + step + 1];
+        assert_close(lost_sales_if_sent(store, &mut lost).unwrap().early_loss, early);
+        assert_close(lost[sent], after);
+        if cases > 0 {
+            worst_given = worst_given.min(lost[sent - step] - lost[sent]);
+        }
+        if store.stock as usize + sent + step <= store.shelf_limit as usize {
+            best_refused = best_refused.max(lost[sent] - lost[sent + step]);
+        }
+    }
+    assert!(worst_given >= best_refused * (1.0 - 2e-9), "{worst_given} < {best_refused}");
+}
+
+#[test]
+fn sure_cases_on_the_road_are_shared_evenly() {
+    let mut stores = on_the_road(fast_sellers(20_000, 8, 120));
+    for store in &mut stores {
+        store.delivery.splice(0..0, vec![0.0; 7]);
+    }
+    check_two_each(&stores, CASE_SIZE);
+}
+
+#[test]
+fn arrival_days_that_cannot_matter_are_not_walked_through() {
+    let mut plain = on_the_road(chain(5, 1_000, u32::MAX));
+    for store in &mut plain {
+        store.stock = 1_000_000_000;
+    }
+
+    // With this much stock, following the demand to the end of either list would take 80 MB.
+    let planned = |stores: &[Store]| {
+        let limits = stet::Limits::new().memory(16 << 20);
+        limits.run(|| allocate(stores, 10, CASE_SIZE, &mut [0; 5])).unwrap()
+    };
+    for last in [0.0, 1e-7] {
+        let mut long = plain.clone();
+        for store in &mut long {
+            store.arrival.resize(10_000, 0.0);
+            store.arrival.push(last);
+        }
+        assert_eq!(planned(&plain), planned(&long));
+    }
 }
