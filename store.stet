@@ -144,11 +144,21 @@ fn Store.validate(self) fails Problem {
 }
 
 fn find_bad_total(waits: [F64]) -> F64? {
+  claim if are_weights(waits) {
+    if result is some(sum) { is_bad_total(waits, sum) } else { are_waits(waits) }
+  }
+
   sum = waits.sum()
   if (sum - 1.0).abs() <= tolerance(waits) { none } else { sum }
 }
 
 fn find_bad_weight(weights: [F64]) -> Size? {
+  claim if result is some(at) {
+    is_first_bad_weight(weights, at) and not are_weights(weights)
+  } else {
+    are_weights(weights)
+  }
+
   weights.find_where(weight => not 0.0 <= weight < F64.infinity())
 }
 

@@ -71,8 +71,6 @@ pub fn Split.of(
   // The outcomes in which the cases have come by now, and those in which the delivery has.
   var arrived = Split.empty(stock, limit), delivered = Split.empty(stock, limit)
   for wait, chance in delivery {
-    invariant so_far.limit == stock + 1
-    invariant arrived.has_limits(stock, limit) and delivered.has_limits(stock, limit)
     invariant if wait < arrival.limit { identical(so_far.demand(), formula.so_far(journey, wait)) }
     invariant identical(arrived.parts(), formula.arrived(journey, wait))
     invariant identical(delivered.parts(), formula.delivered(journey, wait))

@@ -156,6 +156,8 @@ proof fn arrived_is_not_negative(journey: Journey, wait: Int) {
 
     morning = or_arrival(arrived(journey, today), so_far(journey, today), chance, stock, limit)
     day_adds_no_negatives(morning.servable, days[today % days.size], limit)
+
+    // The prover can do without this step, but the argument is the same for both parts.
     day_adds_no_negatives(morning.need_after_loss, days[today % days.size], limit - stock)
   }
 }
@@ -206,7 +208,6 @@ proof fn higher_levels_lose_no_more(demand: Demand, low: Int, high: Int) {
     or tail(demand, low).lost_sales.is_nan()
 
   tail_is_not_negative(demand, low)
-  tail_is_not_negative(demand, low + 1)
   if low < high { higher_levels_lose_no_more(demand, low + 1, high) }
 }
 
