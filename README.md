@@ -2,8 +2,8 @@
 
 A library for a Rust planning job, which divides scarce cases of one product among stores by the
 sales that each case is expected to save. It convolves each store's daily sales histograms over its
-uncertain delivery time, so a store that sells in lumps isn't mistaken for its average. Forecasting
-and ordering stay with the job.
+uncertain delivery time, so a store that sells in lumps isn't mistaken for its average. It also
+allows for the days that the cases spend on the road. Forecasting and ordering stay with the job.
 
 ## Using it
 Build the crate, and run the small job in hosts/rust:
@@ -22,6 +22,7 @@ fn main() -> Result<(), Box<dyn std::error::Error>> {
         delivery: vec![0.0, 0.5, 0.5],                    // after one day or two
         shelf_limit: 12,
         stock: 2,
+        arrival: vec![], // the cases are on the shelf now
     };
     let steady = Store { daily_sales: vec![vec![0.0, 1.0]], ..lumpy.clone() }; // the same average
 
@@ -35,9 +36,10 @@ fn main() -> Result<(), Box<dyn std::error::Error>> {
 
 | Function | What it puts in your array | What it returns |
 |-|-|-|
-| `allocate(&stores, supply, case_size, &mut cases)` | Each store's whole cases | The leftover cases, and for each store its expected lost sales before and after, and its chance of a shortage |
+| `allocate(&stores, supply, case_size, &mut cases)` | Each store's whole cases | The leftover cases, and for each store its expected lost sales before and after, its early loss, and its chance of a shortage |
 | `demand_before_delivery(&store, &mut probabilities)` | The probability of a demand of 0, 1, 2… units | A `Tail` |
 | `expected_lost_sales(&store, &mut lost_sales)` | The expected lost sales with 0, 1, 2… units in stock | A `Tail` |
+| `lost_sales_if_sent(&store, &mut lost_sales)` | The expected lost sales if it's sent 0, 1, 2… units, whatever its shelf limit | The early loss, and the `Tail` of its need |
 
 - `daily_sales` has a histogram for each day, starting today, and they repeat. Give one if all days
   are alike, or seven for a week. The weights may be counts of days or probabilities. Each histogram
@@ -45,9 +47,19 @@ fn main() -> Result<(), Box<dyn std::error::Error>> {
 - `delivery[n]` is the probability that the next delivery comes after exactly n days of sales. Six
   decimals are enough: the total may be off 1 by a millionth for each day that's above 0, up to a
   thousandth in all, and is then scaled to 1.
+- `arrival[n]` is the probability that the cases reach the shelf after exactly n days of sales. It's
+  checked and scaled as `delivery` is, and an empty list means that they're there now. Until they
+  come, the store sells from its own stock. `demand_before_delivery` and `expected_lost_sales` send
+  nothing, so they only check it.
+- The *early loss* is the expected sales lost before the arrival or the next delivery, whichever comes
+  first. No case can save it, and the lost sales include it. A *shortage* is any lost sale, early or
+  late.
+- A store's *need* is the demand from the arrival until the next delivery that its own stock can't
+  meet. It's 0 if the cases come too late.
 - `supply` is in cases. Sales, `stock` and `shelf_limit` are in single units.
 - A `Tail` is what lies beyond your array's end: the probability that demand is at least the array's
-  length, and the expected demand above that length. A short array costs no accuracy.
+  length, and the expected demand above that length. From `lost_sales_if_sent` it's the same for need.
+  A short array costs no accuracy.
 - Bad input is an `Err` that names the field, and from `allocate` the store.
 
 **Ties.** Savings are compared to about nine digits. One that's within a billionth of the whole case
@@ -62,6 +74,11 @@ heap. Zeros at the end of a histogram or of `delivery` don't count as bins or da
 about 16 bytes for each unit that its shelf could hold and its demand could reach, so give real shelf
 limits if some sales are in the thousands.
 
+With arrivals spread over a week, those stores take about twice as long, and the very smallest take
+three to four times. A store with an arrival keeps up to 8 more bytes for each unit. Zeros at the end of
+`arrival`, and its days after the last possible delivery, are only checked and scaled, at about 5 ns
+each.
+
 ## What's proved
 These hold for input of any size, as long as memory lasts.
 
@@ -71,7 +88,7 @@ These hold for input of any size, as long as memory lasts.
 - No case is left over while a store has room for it.
 - No allocated case saves less than one more would at any store that still has room, once both
   savings are rounded as above. A saving here is what the formulas below give for that store's own
-  input.
+  input, including its arrival.
 - Without that rounding, it saves less by at most one part in a hundred million, plus 1e-50. Here a
   sum that comes to more than the whole case counts as the whole case. That the 1e-50 isn't needed is
   only tested.
@@ -80,17 +97,23 @@ These hold for input of any size, as long as memory lasts.
   the shelves allow. That a sure case's saving comes out so close is only tested.
 
 **The numbers:**
-- Each probability, tail, lost sale, saving and outlook is exactly what the formulas in formula.stet
-  give, except that a probability above 1 comes back as 1. The formulas use every day of the wait with
-  its own histogram, and have no cutoff for a small probability. The proof stops there: they're
-  floating-point sums in the code's own order, and that they're accurate is only tested.
+- Each probability, tail, lost sale, early loss, saving and outlook is exactly what the formulas in
+  formula.stet give, except that a probability above 1 comes back as 1, and so does the probability
+  that need is at least 0. The formulas use every day of the wait with its own histogram, and have no
+  cutoff for a small probability. The proof stops there: they're floating-point sums in the code's own
+  order, and that they're accurate is only tested.
 - No probability is below 0 or above 1, in your array, a `Tail` or an outlook. `expected_lost_sales`
   puts no negative loss in your array, and none that rises with more stock. That no result is NaN is
   only tested.
+- However much is sent, a store's lost sales are never below the early loss that's reported, and never
+  rise. That holds for the outlooks and for `lost_sales_if_sent`. That the early loss counts just the
+  sales lost before the arrival is only tested.
+- With an empty arrival list, the early loss is 0, and the savings and outlook come from the demand
+  before the delivery alone, to the last digit.
 
 **Refusals:**
-- A store is refused exactly when its histograms or delivery probabilities are unusable, as NOTES.md
-  defines that, and your array is then unchanged.
+- A store is refused exactly when its histograms, delivery or arrival probabilities are unusable, as
+  NOTES.md defines that, and your array is then unchanged.
 - The error names the first bad store, and the kind and place of its first problem. The wording of
   its message is only tested.
 - Every call ends. None is aborted by a bad index or an overflow, except perhaps in `Shelf.offer`,
@@ -107,18 +130,25 @@ These hold for input of any size, as long as memory lasts.
   models, to a relative error of 1e-12. One lists every way that three days could go. Another walks
   through waits of up to eight weeks, with up to 31 histograms, and through shorter ones with
   probabilities as small as 1e-300. Rounding grows with the wait, so a longer one may be less exact.
+- **Arrivals.** Early losses, needs, savings and outlooks are compared in the same way with a model that
+  pairs each demand before the arrival with each demand after it. That model is itself checked against
+  one that follows the shelf through every way that three days could go. Cases that can't come in time
+  have to save exactly nothing, and a chance of 5e-324 that they do has to be kept.
 - **That an array and its tail hold all of the probability.** That's part of the same comparisons. A
   lone chance as small as 5e-324 has to come back exactly, and 10,000 days have to add up to within
   1e-11 of 1.
 - **That no other allocation loses fewer sales.** Small ones are compared with a search of all
-  allocations, and those of hundreds of cases with the model's savings, to two billionths.
+  allocations, and those of hundreds of cases with the model's savings, to two billionths. Those with
+  arrivals are only compared with the model's savings.
 - **That a sure case's saving is within a billionth of the whole case.** That's tried with cases of
   100,001 units, and with waits of 10,000 days. Rounding grows with days × bins, so a wait of
   thousands of days on histograms of a million bins could use up that billionth.
 - **That savings are rounded to exactly 30 bits,** and that those a hundred-millionth apart never tie,
   at every scale down to the smallest float.
-- **That zeros at the end of a list change no result,** and don't lengthen the convolutions.
+- **That zeros at the end of a list change no result,** and don't lengthen the convolutions. Nor do
+  arrival days after the last possible delivery. The times above were measured by hand.
 - **That delivery probabilities at the very limit are accepted,** however their sum rounds. That's
   tried with up to 3,000 days, and rounding to six decimals with up to 2,000.
 - **The calls from Rust.** test/hosts.sh runs the caller and its tests. Those compare the 20,000
-  stores, and histograms of 1,000 bins, with a plain convolution that's written in Rust.
+  stores, and histograms of 1,000 bins, with a plain convolution that's written in Rust. With
+  arrivals, they follow each of the 20,000 shelves a day at a time.
