@@ -1,23 +1,33 @@
 # Notes
 
 ## Open questions
-None.
+- **What if a display minimum doesn't fit on the shelf?** The ticket owes a store the cases that reach
+  its minimum, and SPEC.md says that no shelf limit is exceeded. They can clash even when the minimum
+  is within the limit: an empty store with a minimum and a limit of 10 would need three cases of 4.
+  For now the shelf limit wins. That store is owed the two cases that fit, stays below its minimum,
+  and holds up no other store. Nothing is refused or reported.
 
 ## Rules that must always hold
 1. No case is lost or invented: the allocated and leftover cases add up to the supply.
 2. No store is sent a case that would take it over its shelf limit.
-3. Each case goes to the store with room where it saves the most expected sales, given when it may
-   arrive, to about nine digits. None goes where it saves less, by more than one part in a hundred
-   million, than it would at another store with room. That holds however small the savings are.
+3. Apart from rule 11, each case goes to the store with room where it saves the most expected sales,
+   given when it may arrive, to about nine digits. None goes where it saves less, by more than one part
+   in a hundred million, than it would at another store with room. That holds however small the
+   savings are, and among the stores that are owed a case too.
 4. No case is left over while some store has room for it.
 5. Probability beyond a buffer's end is reported, and still counts toward lost sales.
 6. Bad input is refused, and the job's arrays are then left as they were.
 7. Stores that are equally sure to sell a case share the supply evenly, as far as their shelves allow.
+   They may end up uneven by what they were owed, and no more.
 8. No probability that the job gets back is below 0 or above 1.
 9. No case is credited with a sale that was lost before it arrived. However much is sent, a store's
    lost sales are never below its early loss, and never rise.
 10. An empty arrival list means that the cases are on the shelf now. The early loss is then 0, and
     allowing for arrivals changes no digit of any other answer.
+11. No case that isn't owed is placed while some store is still owed one. A store is owed the fewest
+    whole cases that bring today's stock up to its display minimum, or as many of those as fit.
+12. A display minimum of 0 means none. With every minimum at 0, allowing for minimums changes no digit
+    of any answer.
 
 ## Other rules
 - The days' sales, the arrival and the next delivery are all independent. Demand that finds an empty
@@ -27,7 +37,7 @@ None.
   62.5% and 37.5%.
 - A store is eligible if its shelf has room for a whole case, even one that saves nothing or can't
   come in time. Room is the shelf limit less today's stock, since that might not sell. To keep a
-  store out, the job sets its shelf limit to 0.
+  store out, the job sets its shelf limit to 0, whatever its display minimum.
 - A store's cases all arrive together, and are added to whatever stock is left. The histograms run on
   from today, and don't start again at the arrival.
 - Counting stops at the next delivery. Cases that arrive with it, or after it, save nothing.
