@@ -1,25 +1,30 @@
-// Hands out cases one at a time, each to the store that would save the most with it.
+// Hands out cases one at a time, each to the store that would save the most with it. Cases that are
+// owed go out before any others.
 
 pub type Saving = F64 where it >= 0.0
 
 // How many cases a store has room for, and the sales that each would save. Cases past the end of
 // the list save nothing. The best choice for each case is only the best overall because no case
-// saves more than the one before.
-pub data Offer { room: u32, savings: List<Saving> }
+// saves more than the one before. The store is owed its first `owed` cases, as far as it has room.
+pub data Offer { room: u32, savings: List<Saving>, owed: u32 = 0 }
   where every case in 1..savings.size { savings[case] <= savings[case - 1] }
 
 // What one more case would save at a store that has been given `given` of them.
 pub fn Offer.saving(self, given: Int) -> Saving { @savings.get(given) else 0.0 }
 
-data Bid { store: Size, given: u32, saving: Saving }
+// Whether that case is owed.
+pub fn Offer.is_owed(self, given: Int) -> Bool { given < @owed }
+
+data Bid { store: Size, given: u32, is_owed: Bool, saving: Saving }
 
 fn bid(offers: [Offer], store: Size, given: u32) -> Bid {
-  Bid { store, given, saving: offers[store].saving(given) }
+  Bid { store, given, is_owed: offers[store].is_owed(given), saving: offers[store].saving(given) }
 }
 
 // A tie goes to the store that has been given less, so that the first store can't take everything
 // from others that are just as short.
 fn outbids(a: Bid, b: Bid) -> Bool {
+  if a.is_owed != b.is_owed { return a.is_owed }
   if a.saving != b.saving { return a.saving > b.saving }
   if a.given != b.given { return a.given < b.given }
   a.store < b.store
@@ -35,11 +40,23 @@ pub fn divide(offers: [Offer], supply: u32, edit cases: [u32]) -> u32 {
     every store in 0..offers.size { cases[store] == offers[store].room }
   }
 
-  // No case would have saved more at a store that still has room.
+  // While a store with room is still owed a case, only owed cases have been given.
+  claim every from in 0..offers.size {
+    every to in 0..offers.size {
+      if cases[to] < offers[to].room and offers[to].is_owed(cases[to]) {
+        cases[from] <= offers[from].owed
+      }
+    }
+  }
+
+  // Apart from that, no case would have saved more at a store that still has room.
   claim every from in 0..offers.size {
     every to in 0..offers.size {
       every case in 0..Int(cases[from]) {
-        if cases[to] < offers[to].room { offers[from].saving(case) >= offers[to].saving(cases[to]) }
+        if cases[to] < offers[to].room
+            and offers[from].is_owed(case) == offers[to].is_owed(cases[to]) {
+          offers[from].saving(case) >= offers[to].saving(cases[to])
+        }
       }
     }
   }
@@ -49,6 +66,7 @@ pub fn divide(offers: [Offer], supply: u32, edit cases: [u32]) -> u32 {
     every to in 0..offers.size {
       every case in 0..Int(cases[from]) {
         if cases[to] < offers[to].room
+            and offers[from].is_owed(case) == offers[to].is_owed(cases[to])
             and offers[from].saving(case) == offers[to].saving(cases[to]) {
           case < cases[to] or (case == cases[to] and from < to)
         }
@@ -91,8 +109,7 @@ pub fn divide(offers: [Offer], supply: u32, edit cases: [u32]) -> u32 {
 
     invariant every store in 0..offers.size {
       every case in 0..Int(cases[store]) {
-        last is some(won)
-          and not outbids(won, Bid { store, given: u32(case), saving: offers[store].saving(case) })
+        last is some(won) and not outbids(won, bid(offers, store, u32(case)))
       }
     }
 
@@ -128,5 +145,6 @@ spec fn bids_from(bids: [Bid], store: Int) -> Int { bids.count(entry => entry.st
 spec fn is_current(entry: Bid, offers: [Offer], cases: [u32]) -> Bool {
   entry.store < offers.size == cases.size
     and entry.given == cases[entry.store] < offers[entry.store].room
+    and entry.is_owed == offers[entry.store].is_owed(entry.given)
     and entry.saving == offers[entry.store].saving(entry.given)
 }

@@ -26,20 +26,43 @@ test "stores that tie take turns, in order" {
   expect divided([offer, offer, offer], 11) == ([4, 4, 3], 0)
 }
 
+test "owed cases go out first, in order of what they save" {
+  offers = [
+    Offer { room: 3, savings: [9.0, 8.0, 7.0] },
+    Offer { room: 3, savings: [], owed: 1 },
+    Offer { room: 3, savings: [2.0, 1.0, 1.0], owed: 2 },
+  ]
+
+  expect divided(offers, 2) == ([0, 0, 2], 0)
+  expect divided(offers, 3) == ([0, 1, 2], 0)
+  expect divided(offers, 6) == ([3, 1, 2], 0)
+  expect divided(offers, 7) == ([3, 1, 3], 0)
+}
+
+test "a store that's owed more than it has room for holds up no other" {
+  offers = [Offer { room: 1, savings: [], owed: 3 }, Offer { room: 2, savings: [5.0] }]
+  expect divided(offers, 1) == ([1, 0], 0)
+  expect divided(offers, 4) == ([1, 2], 1)
+}
+
 type Few = u32 where it <= 4
 type Supply = u32 where it <= 30
 
 test "the auction agrees with a search of all the stores for each case" (
-  rows: List<(Few, [Few; 3])>,
+  rows: List<(Few, [Few; 3], Few)>,
   supply: Supply,
 ) {
+  owed = each(rows.map(_ => u32(0)), rows.map(row => u32(row.2)))
   savings = rows.map(row => row.1.sorted().reversed() + [0, 0])
   var expected = List.filled(rows.size, u32(0)), left = supply
   for _ in 0..supply {
     var open = List<Int>()
-    for store, (room, _) in rows {
+    for store, (room, _, _) in rows {
       if expected[store] < room { open.push(store) }
     }
+
+    still_owed = open.filter(store => expected[store] < owed[store])
+    if not still_owed.is_empty() { open = still_owed }
 
     winner = open.min_by(store => (-Int(savings[store][expected[store]]), expected[store], store))
       else break
@@ -50,6 +73,7 @@ test "the auction agrees with a search of all the stores for each case" (
   offers = List.filled_by(rows.size, store => Offer {
     room: rows[store].0,
     savings: savings[store][..3].map(saving => Saving(F64(saving))),
+    owed: owed[store],
   })
 
   expect divided(offers, supply) == (expected, left)
