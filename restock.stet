@@ -6,8 +6,8 @@ import ./auction
 import ./distribution { Tail, capped }
 import ./formula
 import ./shelf {
-  CaseSize, Outlook, Shelf, bid_at, fits, is_clearly_less, is_no_worse, is_sure_to_sell,
-  more_cases_lose_no_more, outlook_at, rounding_keeps_apart, saving_at,
+  CaseSize, Outlook, Shelf, bid_at, fits, is_below_minimum, is_clearly_less, is_no_worse,
+  is_sure_to_sell, more_cases_lose_no_more, outlook_at, rounding_keeps_apart, saving_at,
 }
 import ./store { Problem, Store, demand_of, is_first_problem, is_usable, parts_of }
 
@@ -190,7 +190,8 @@ BadStore is Shown {
 // Divides `supply` cases of `case_size` units among the stores, and sets `cases[n]` to the number
 // for `stores[n]`. Each goes to the store with room where it saves the most expected sales,
 // given when it may arrive, to about nine digits. A tie goes to the store that has been given
-// fewer, and then the earlier one.
+// fewer, and then the earlier one. Stores that are still below their display minimums come first,
+// and are chosen among in the same way.
 export fn allocate(stores: [Store], supply: u32, case_size: CaseSize, edit cases: [u32]) -> Plan
     fails BadStore {
   require cases.size == stores.size, "cases needs one item for each store"
@@ -223,13 +224,29 @@ export fn allocate(stores: [Store], supply: u32, case_size: CaseSize, edit cases
     every n in 0..stores.size { not fits(stores[n], cases[n] + 1, case_size) }
   }
 
-  // **Best use.** No case would have saved more at a store that still has room, once the savings
-  // are rounded.
+  // **Owed cases come first.** While a store with room is below its minimum, every case has gone to
+  // a store that was below its own.
   claim if succeeds {
     every from in 0..stores.size {
       every to in 0..stores.size {
         every case in 0..Int(cases[from]) {
-          if fits(stores[to], cases[to] + 1, case_size) {
+          if fits(stores[to], cases[to] + 1, case_size)
+              and is_below_minimum(stores[to], cases[to], case_size) {
+            is_below_minimum(stores[from], case, case_size)
+          }
+        }
+      }
+    }
+  }
+
+  // **Best use.** Apart from that, no case would have saved more at a store that still has room,
+  // once the savings are rounded.
+  claim if succeeds {
+    every from in 0..stores.size {
+      every to in 0..stores.size {
+        every case in 0..Int(cases[from]) {
+          if fits(stores[to], cases[to] + 1, case_size)
+              and are_owed_alike(stores[from], case, stores[to], cases[to], case_size) {
             bid_at(stores[from], case, case_size) >= bid_at(stores[to], cases[to], case_size)
           }
         }
@@ -242,7 +259,8 @@ export fn allocate(stores: [Store], supply: u32, case_size: CaseSize, edit cases
     every from in 0..stores.size {
       every to in 0..stores.size {
         every case in 0..Int(cases[from]) {
-          if fits(stores[to], cases[to] + 1, case_size) {
+          if fits(stores[to], cases[to] + 1, case_size)
+              and are_owed_alike(stores[from], case, stores[to], cases[to], case_size) {
             not is_clearly_less(
               saving_at(stores[from], case, case_size),
               saving_at(stores[to], cases[to], case_size),
@@ -266,6 +284,7 @@ export fn allocate(stores: [Store], supply: u32, case_size: CaseSize, edit cases
       every to in 0..stores.size {
         every case in 0..Int(cases[from]) {
           if fits(stores[to], cases[to] + 1, case_size)
+              and are_owed_alike(stores[from], case, stores[to], cases[to], case_size)
               and bid_at(stores[from], case, case_size)
                 == bid_at(stores[to], cases[to], case_size) {
             case < cases[to] or (case == cases[to] and from < to)
@@ -275,12 +294,13 @@ export fn allocate(stores: [Store], supply: u32, case_size: CaseSize, edit cases
     }
   }
 
-  // **Cases that are sure to sell are dealt out in turn,** as far as the shelves allow.
+  // **Cases that are sure to sell are dealt out in turn,** as far as shelves and minimums allow.
   claim if succeeds {
     every from in 0..stores.size {
       every to in 0..stores.size {
         every case in 0..Int(cases[from]) {
           if fits(stores[to], cases[to] + 1, case_size)
+              and are_owed_alike(stores[from], case, stores[to], cases[to], case_size)
               and is_sure_to_sell(stores[from], case, case_size)
               and is_sure_to_sell(stores[to], cases[to], case_size) {
             case < cases[to] or (case == cases[to] and from < to)
@@ -331,4 +351,9 @@ export fn allocate(stores: [Store], supply: u32, case_size: CaseSize, edit cases
 
   leftover = auction.divide(shelves.map(shelf => shelf.offer()), supply, edit cases)
   Plan { leftover, outlooks: List.filled_by(shelves.size, n => shelves[n].outlook(cases[n])) }
+}
+
+// Whether one more case would be owed at both stores, or at neither, if each has room for it.
+spec fn are_owed_alike(a: Store, given_a: Int, b: Store, given_b: Int, case_size: Int) -> Bool {
+  is_below_minimum(a, given_a, case_size) == is_below_minimum(b, given_b, case_size)
 }

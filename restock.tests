@@ -744,3 +744,90 @@ test "arrivals of wildly different chances keep the rules" (
   expect 0.0 <= found.shortage_probability <= 1.0
   expect if_sent(wild, 20).1.early_loss == found.early_loss
 }
+
+// Sells the same every day, and has four days to wait.
+fn seller(units: Size, display_minimum: u32 = 0, shelf_limit: u32 = 12) -> Store {
+  Store {
+    daily_sales: [certain(units)],
+    delivery: certain(4),
+    shelf_limit,
+    stock: 0,
+    display_minimum,
+  }
+}
+
+test "a slow seller is brought up to its minimum first, and its outlook counts that case" {
+  slow = Store { ..seller(0), daily_sales: [[3.0, 1.0]] }
+  expect allocated([seller(2), slow], 2, 4) == ([2, 0], 0)
+
+  stores = [seller(2), Store { ..slow, display_minimum: 3 }]
+  expect allocated(stores, 0, 4) == ([0, 0], 0)
+  expect allocated(stores, 1, 4) == ([0, 1], 0)
+  expect allocated(stores, 2, 4) == ([1, 1], 0)
+  expect allocated(stores, 3, 4) == ([2, 1], 0)
+  expect outlooks(stores, 2) == [outlook(8.0, 4.0, 0.0, 1.0), outlook(1.0, 0.0, 0.0, 0.0)]
+}
+
+test "a store is owed the fewest cases that bring today's stock up to its minimum" {
+  for stock, owed in [2, 2, 1, 1, 1, 1, 0, 0] {
+    stores = [seller(10, shelf_limit: 40), Store { ..seller(0, 6), stock: u32(stock) }]
+    expect allocated(stores, 5, 4) == ([u32(5 - owed), u32(owed)], 0)
+  }
+}
+
+test "if there's too little for all that's owed, each case goes where it saves the most" {
+  stores = [seller(0, 8), seller(1, 8), seller(2, 8), seller(10)]
+  expect allocated(stores, 3, 4) == ([0, 1, 2, 0], 0)
+  expect allocated(stores, 4, 4) == ([1, 1, 2, 0], 0)
+  expect allocated(stores, 7, 4) == ([2, 2, 2, 1], 0)
+}
+
+test "owed cases count as already given in a tie" {
+  stores = [seller(10, 0, shelf_limit: 24), seller(10, 12, shelf_limit: 24)]
+  expect allocated(stores, 4, 4) == ([1, 3], 0)
+  expect allocated(stores, 6, 4) == ([3, 3], 0)
+  expect allocated(stores, 7, 4) == ([4, 3], 0)
+}
+
+test "a case is owed even if it can't come in time" {
+  stores = [seller(1), Store { ..seller(1, 4), arrival: certain(9) }]
+  expect allocated(stores, 1, 4) == ([0, 1], 0)
+  expect outlooks(stores, 1) == [outlook(4.0, 4.0, 0.0, 1.0), outlook(4.0, 4.0, 4.0, 1.0)]
+}
+
+test "the calls for one store ignore its minimum" {
+  plain = each(Store { ..seller(1), arrival: certain(9) }, lumpy(), lumpy_on_the_road())
+  store = Store { ..plain, display_minimum: each(4, 99) }
+  var first = List.filled(6, 7.0), second = List.filled(6, 7.0)
+  expect demand_before_delivery(plain, edit first) == demand_before_delivery(store, edit second)
+  expect first == second
+  expect expected_lost_sales(plain, edit first) == expected_lost_sales(store, edit second)
+  expect first == second
+  expect if_sent(plain, 6) == if_sent(store, 6)
+}
+
+test "a minimum that the stock already meets changes nothing" {
+  steady = Store { ..lumpy(stock: 2), daily_sales: [certain(1)] }
+  expect allocated([Store { ..steady, display_minimum: 2 }, lumpy(stock: 2)], 1, 4) == ([0, 1], 0)
+
+  stores = [Store { ..steady, display_minimum: 3 }, lumpy(stock: 2)]
+  expect allocated(stores, 1, 4) == ([1, 0], 0)
+  expect outlooks(stores, 1)[1] == outlook(0.8125, 0.8125, 0.0, 0.34375)
+  expect allocated(stores, 2, 4) == ([1, 1], 0)
+}
+
+test "a store still gets more than its minimum, until its shelf is full" {
+  expect allocated([seller(1, 4)], 5, 4) == ([3], 2)
+}
+
+test "a minimum that whole cases can't reach on the shelf gets the cases that fit" {
+  stores = [seller(10), seller(0, each(9, 10, 11, u32.max_value()), shelf_limit: 10)]
+  expect allocated(stores, 2, 4) == ([0, 2], 0)
+  expect allocated(stores, 3, 4) == ([1, 2], 0)
+  expect allocated(stores, 9, 4) == ([3, 2], 4)
+}
+
+test "a store with no room gets nothing, whatever its minimum" {
+  full = Store { ..seller(1, 20, shelf_limit: each(0, 5, 8)), stock: 5 }
+  expect allocated([full, seller(1)], 4, 4) == ([0, 3], 1)
+}

@@ -27,6 +27,8 @@ pub type Shelf {
   pub readonly case_size: CaseSize,
   // The whole cases that fit.
   pub readonly room: u32,
+  // The fewest whole cases that reach the display minimum, whether or not they fit.
+  owed: u32,
   // These are the parts of a `Split`. The tails are those of the servable demand.
   early_loss: F64,
   tails: Tails,
@@ -34,6 +36,9 @@ pub type Shelf {
 }
   claim Int(@stock) + Int(@room) * Int(@case_size) < @tails.limit
   claim @stock == @store.stock and formula.are_not_negative(shelf_parts(@store, @case_size))
+  claim every given: Size {
+    (given < @owed) == is_below_minimum(@store, given, @case_size)
+  }
   claim identical(@early_loss, shelf_parts(@store, @case_size).early_loss)
   claim identical(@tails.demand, shelf_parts(@store, @case_size).servable)
   claim identical(@need_after_loss, shelf_parts(@store, @case_size).need_after_loss.probabilities)
@@ -41,6 +46,12 @@ pub type Shelf {
 // Whether a store's shelf can hold its stock and this many cases.
 pub spec fn fits(store: Store, cases: Int, case_size: Int) -> Bool {
   store.stock + cases * case_size <= store.shelf_limit
+}
+
+// Whether a store's stock and this many cases come to less than its display minimum. If so, and its
+// next case fits, then that case is owed.
+pub spec fn is_below_minimum(store: Store, cases: Int, case_size: Int) -> Bool {
+  store.stock + cases * case_size < store.display_minimum
 }
 
 // A store's demand, in lists that go up to the most that whole cases could put on its shelf.
@@ -147,6 +158,8 @@ pub fn Shelf.of(store: Store, case_size: CaseSize) -> Shelf fails Problem {
     0
   }
 
+  owed = store.display_minimum.saturating_sub(store.stock).ceil_div(case_size)
+
   // No case can meet demand beyond a full shelf, so the overflow says all that's needed about it.
   fullest = Int(store.stock) + Int(room) * Int(case_size)
   split = store.split(fullest + 1)
@@ -155,6 +168,7 @@ pub fn Shelf.of(store: Store, case_size: CaseSize) -> Shelf fails Problem {
     stock: store.stock,
     case_size,
     room,
+    owed,
     early_loss: split.early_loss,
     tails: split.servable.tails(),
     need_after_loss: split.need_after_loss.probabilities,
@@ -193,6 +207,9 @@ pub proof fn rounding_keeps_apart(less: F64, more: F64, case_size: CaseSize) {
 
 pub fn Shelf.offer(self) -> Offer {
   claim result.room == @room
+  claim every given: Size {
+    result.is_owed(given) == is_below_minimum(@store, given, @case_size)
+  }
 
   // Every case that fits is offered at its rounded saving, however many there are and however
   // small.
@@ -230,7 +247,7 @@ pub fn Shelf.offer(self) -> Offer {
   }
 
   // allow(slow-guard): one pass over the savings costs less than working them out did.
-  Offer { room: @room, savings }
+  Offer { room: @room, savings, owed: @owed }
 }
 
 pub fn Shelf.outlook(self, cases: u32) -> Outlook {

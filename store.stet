@@ -4,7 +4,7 @@ import ./distribution { Day, Distribution }
 import ./formula { Demand, Journey, Parts }
 import ./transit { Split }
 
-// One product at one store. Sales, stock and the shelf limit are all in single units.
+// One product at one store. Sales, stock, the shelf limit and the minimum are all in single units.
 pub data Store {
   // A histogram for each day, starting today, whose item n is the weight of selling n units. The
   // weights may be counts of days or probabilities. The days repeat, so give one histogram if all
@@ -19,6 +19,9 @@ pub data Store {
   // Item n is the probability that the cases being allocated reach the shelf after exactly n days
   // of sales. If it's empty, they're on the shelf now.
   arrival: List<F64> = [],
+  // The least that it should have on show, or 0 for none. The whole cases that bring its current
+  // stock up to this are allocated before any others, as far as they fit on the shelf.
+  display_minimum: u32 = 0,
 }
 
 // Why a store's input was refused. Days and units are positions in its lists, from 0.

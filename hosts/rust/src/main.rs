@@ -17,6 +17,7 @@ fn main() -> Result<(), Box<dyn Error>> {
         shelf_limit: 16,
         stock: 2,
         arrival: vec![],
+        display_minimum: 0,
     };
     let names = ["steady", "lumpy", "lumpy, late"];
     let stores = [store(&steady, &on_time), store(&lumpy, &on_time), store(&lumpy, &often_late)];

@@ -8,6 +8,7 @@ fn store(stock: u32, shelf_limit: u32) -> Store {
         shelf_limit,
         stock,
         arrival: vec![],
+        display_minimum: 0,
     }
 }
 

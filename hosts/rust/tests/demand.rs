@@ -10,6 +10,7 @@ fn lumpy() -> Store {
         shelf_limit: 12,
         stock: 0,
         arrival: vec![],
+        display_minimum: 0,
     }
 }
 

@@ -25,7 +25,8 @@ fn chain(stores: usize, bins: u32, shelf_limit: u32) -> Vec<Store> {
             for _ in 0..8 {
                 delivery[2 + below(27) as usize] += 0.125;
             }
-            Store { daily_sales, delivery, shelf_limit, stock: below(20), arrival: vec![] }
+            let stock = below(20);
+            Store { daily_sales, delivery, shelf_limit, stock, arrival: vec![], display_minimum: 0 }
         })
         .collect()
 }
@@ -155,7 +156,14 @@ fn years_of_days_lose_no_probability() {
     let mut delivery = vec![0.0; 10_001];
     delivery[10_000] = 1.0;
     let daily_sales = vec![vec![9.0, 1.0]];
-    let store = Store { daily_sales, delivery, shelf_limit: 0, stock: 0, arrival: vec![] };
+    let store = Store {
+        daily_sales,
+        delivery,
+        shelf_limit: 0,
+        stock: 0,
+        arrival: vec![],
+        display_minimum: 0,
+    };
 
     let mut buffer = vec![0.0; 1_000];
     let start = Instant::now();
