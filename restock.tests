@@ -660,9 +660,10 @@ test "the smallest chance of arriving in time beats none, however large the earl
   expect allocated([one_a_day(1000, 1000), in_time], 2, 4) == ([0, 2], 0)
 }
 
-// Checks each outlook, and that no case would save more elsewhere, by the model's savings.
+// Checks each outlook, that owed cases came first, and that otherwise no case would save more
+// elsewhere, by the model's savings.
 fn expect_best_use(stores: [Store], supply: u32, case_size: CaseSize) {
-  var cases = List.filled(stores.size, u32(99)), worst_given = F64.infinity(), best_refused = 0.0
+  var cases = List.filled(stores.size, u32(99)), owed = Margin {}, rest = Margin {}
   plan = allocate(stores, supply, case_size, edit cases)
   for n, store in stores {
     all = prospects_of(store)
@@ -671,18 +672,29 @@ fn expect_best_use(stores: [Store], supply: u32, case_size: CaseSize) {
     expect model.is_close(plan.outlooks[n].lost_sales_after, all.lost_if_sent(sent))
     expect model.is_close(plan.outlooks[n].early_loss, all.early_loss())
     expect model.is_close(plan.outlooks[n].shortage_probability, all.shortage_if_sent(sent))
-    if sent > 0 {
-      worst_given = min(worst_given, model.saving(all.need, sent - case_size, case_size))
-    }
-
-    if store.stock + sent + case_size <= store.shelf_limit {
-      best_refused = max(best_refused, model.saving(all.need, sent, case_size))
+    for earlier in 0..=sent by case_size {
+      saving = model.saving(all.need, earlier, case_size)
+      edit margin = if store.stock + earlier < store.display_minimum { owed } else { rest }
+      if earlier < sent {
+        margin.given.push(saving)
+      } else if store.stock + sent + case_size <= store.shelf_limit {
+        margin.refused.push(saving)
+      }
     }
   }
 
+  expect owed.refused.is_empty() or rest.given.is_empty()
+
   // Savings that tie are less than two billionths apart.
-  expect worst_given >= best_refused * (1.0 - 2e-9)
+  for margin in [owed, rest] {
+    for refused in margin.refused {
+      expect margin.given.all(saving => saving >= refused * (1.0 - 2e-9))
+    }
+  }
 }
+
+// The savings of the cases that were given, and of those that would have come next.
+data Margin { given: List<F64> = [], refused: List<F64> = [] }
 
 test "each case goes where it saves the most, given when it may arrive" (
   samples: [(Sample, model.Weights); 3],
@@ -830,4 +842,60 @@ test "a minimum that whole cases can't reach on the shelf gets the cases that fi
 test "a store with no room gets nothing, whatever its minimum" {
   full = Store { ..seller(1, 20, shelf_limit: each(0, 5, 8)), stock: 5 }
   expect allocated([full, seller(1)], 4, 4) == ([0, 3], 1)
+}
+
+test "the largest minimums are met exactly" {
+  most = u32.max_value()
+  stores = [seller(10, 0, most), seller(0, most, most)]
+  expect allocated(stores, 1, most) == ([0, 1], 0)
+  expect allocated(stores, 3, most / 3) == ([0, 3], 0)
+  expect allocated([stores[0], Store { ..stores[1], stock: most - 2 }], 3, 1) == ([1, 2], 0)
+}
+
+test "among minimums, arrivals and uncertain sales, each case goes where it saves the most" (
+  samples: [(Sample, model.Weights, Small); 3],
+  supply: Small,
+  case_size: SmallCase,
+) {
+  stores = samples.map(((sample, roads, display_minimum)) => {
+    Store { ..sample.store(), arrival: model.shares(roads), display_minimum }
+  })
+
+  expect_best_use(stores, supply, case_size)
+}
+
+// The ticket's two rounds, for stores that sell the same every day, and so save whole numbers.
+fn in_two_rounds(stores: [Store], supply: u32, case_size: CaseSize) -> (List<u32>, u32) {
+  var cases = List.filled(stores.size, u32(0)), left = supply
+  for is_first_round in [true, false] {
+    while left > 0 {
+      var bids = List<(Int, u32, Int)>()
+      for n, store in stores {
+        level = Int(store.stock + cases[n] * case_size)
+        if level + case_size > store.shelf_limit { continue }
+        if is_first_round and level >= store.display_minimum { continue }
+        demand = (store.daily_sales[0].size - 1) * (store.delivery.size - 1)
+        bids.push((-(demand - level).clamp(0, case_size), cases[n], n))
+      }
+
+      (_, _, winner) = bids.min() else break
+      cases[winner] += 1
+      left -= 1
+    }
+  }
+
+  (cases, left)
+}
+
+test "every supply is divided as if the owed cases had a round of their own" (seed: u64) {
+  var rng = random.new(seed)
+  stores = List.filled_by(rng.below(6), _ => Store {
+    ..seller(rng.below(5), u32(rng.below(2) * rng.below(20)), u32(rng.below(24))),
+    stock: u32(rng.below(8)),
+  })
+
+  case_size = CaseSize(1 + rng.below(5))
+  for supply in 0..u32(80 / case_size) {
+    expect allocated(stores, supply, case_size) == in_two_rounds(stores, supply, case_size)
+  }
 }
