@@ -29,6 +29,17 @@ fn the_emptier_store_comes_first() {
 }
 
 #[test]
+fn a_store_below_its_display_minimum_comes_first_as_far_as_its_shelf_allows() {
+    // The second store can't run out, and has room for one of the two cases that would reach 14.
+    let stores = [store(0, 12), Store { display_minimum: 14, ..store(8, 14) }];
+    for (supply, expected) in [(1, [0, 1]), (2, [1, 1])] {
+        let mut cases = [99; 2];
+        let plan = allocate(&stores, supply, 4, &mut cases).unwrap();
+        assert_eq!((cases, plan.leftover), (expected, 0));
+    }
+}
+
+#[test]
 fn the_largest_numbers_do_not_overflow() {
     let most = u32::MAX;
     let mut cases = [99; 3];

@@ -79,7 +79,8 @@ fn check_allocation(stores: &[Store], supply: u32) {
     println!("{supply} cases among {} stores: {:.0?}", stores.len(), start.elapsed());
     assert_eq!((cases.iter().sum::<u32>(), plan.leftover), (supply, 0));
 
-    let (mut worst_given, mut best_refused) = (f64::INFINITY, 0.0f64);
+    // Cases are ranked by whether they're owed, and then by what they save.
+    let (mut worst_given, mut best_refused) = ((true, f64::INFINITY), (false, 0.0));
     for ((store, &cases), outlook) in stores.iter().zip(&cases).zip(&plan.outlooks) {
         let (level, step) = ((store.stock + cases * CASE_SIZE) as usize, CASE_SIZE as usize);
         assert!(level <= store.shelf_limit as usize);
@@ -92,20 +93,35 @@ fn check_allocation(stores: &[Store], supply: u32) {
         let mut lost = vec![0.0; level + step + 1];
         expected_lost_sales(store, &mut lost).unwrap();
         assert_close(lost[level], lost_sales(&demand, level));
-        if cases > 0 {
-            worst_given = worst_given.min(sold_of(&demand, level - step, step));
+
+        let rank = |stock| (stock < store.display_minimum as usize, sold_of(&demand, stock, step));
+        if cases > 0 && rank(level - step) < worst_given {
+            worst_given = rank(level - step);
         }
-        if level + step <= store.shelf_limit as usize {
-            best_refused = best_refused.max(sold_of(&demand, level, step));
+        if level + step <= store.shelf_limit as usize && rank(level) > best_refused {
+            best_refused = rank(level);
         }
     }
     // Savings that tie are less than two billionths apart.
-    assert!(worst_given >= best_refused * (1.0 - 2e-9), "{worst_given} < {best_refused}");
+    best_refused.1 *= 1.0 - 2e-9;
+    assert!(worst_given >= best_refused, "{worst_given:?} < {best_refused:?}");
 }
 
 #[test]
 fn a_large_chain() {
     check_allocation(&chain(20_000, 25, 120), 100_000);
+}
+
+#[test]
+fn a_large_chain_with_display_minimums() {
+    let mut stores = chain(20_000, 25, 120);
+    for (n, store) in stores.iter_mut().enumerate() {
+        store.display_minimum = [0, 3, 12, 40, 120][n % 5];
+    }
+
+    // These are owed about 100,000 cases, so only the second supply covers them.
+    check_allocation(&stores, 50_000);
+    check_allocation(&stores, 150_000);
 }
 
 #[test]
