@@ -6,8 +6,9 @@ import ./auction
 import ./distribution { Tail, capped }
 import ./formula
 import ./shelf {
-  CaseSize, Outlook, Shelf, bid_at, fits, is_below_minimum, is_clearly_less, is_no_worse,
-  is_sure_to_sell, more_cases_lose_no_more, outlook_at, rounding_keeps_apart, saving_at,
+  CaseSize, Outlook, Shelf, bid_at, cases_owed, fits, is_below_minimum, is_clearly_less,
+  is_no_worse, is_sure_to_sell, more_cases_lose_no_more, outlook_at, rounding_keeps_apart,
+  saving_at,
 }
 import ./store { Problem, Store, demand_of, is_first_problem, is_usable, parts_of }
 
@@ -239,6 +240,13 @@ export fn allocate(stores: [Store], supply: u32, case_size: CaseSize, edit cases
     }
   }
 
+  // **No store goes without its display** if there's enough for all that's owed.
+  claim if succeeds and stores.sum(store => cases_owed(store, case_size)) <= supply {
+    every n in 0..stores.size { cases[n] >= cases_owed(stores[n], case_size) }
+  } by {
+    shortfall_adds_up(stores, cases, case_size)
+  }
+
   // **Best use.** Apart from that, no case would have saved more at a store that still has room,
   // once the savings are rounded.
   claim if succeeds {
@@ -356,4 +364,21 @@ export fn allocate(stores: [Store], supply: u32, case_size: CaseSize, edit cases
 // Whether one more case would be owed at both stores, or at neither, if each has room for it.
 spec fn are_owed_alike(a: Store, given_a: Int, b: Store, given_b: Int, case_size: Int) -> Bool {
   is_below_minimum(a, given_a, case_size) == is_below_minimum(b, given_b, case_size)
+}
+
+// If some store has less than it's owed, and none has more, then they have less in all.
+proof fn shortfall_adds_up(stores: [Store], cases: [u32], case_size: CaseSize) {
+  require cases.size == stores.size
+
+  spec owed = stores.sum(store => cases_owed(store, case_size))
+
+  claim if every n in 0..stores.size { cases[n] <= cases_owed(stores[n], case_size) } {
+    cases.sum() <= owed and every n in 0..stores.size {
+      if cases[n] < cases_owed(stores[n], case_size) { cases.sum() < owed }
+    }
+  }
+
+  if stores.size > 0 {
+    shortfall_adds_up(stores[..stores.size - 1], cases[..cases.size - 1], case_size)
+  }
 }

@@ -54,6 +54,18 @@ pub spec fn is_below_minimum(store: Store, cases: Int, case_size: Int) -> Bool {
   store.stock + cases * case_size < store.display_minimum
 }
 
+// The fewest whole cases that bring a store up to its display minimum, or as many as fit.
+pub spec fn cases_owed(store: Store, case_size: CaseSize) -> Int {
+  claim result >= 0
+  claim every given: Size {
+    (given < result)
+      == (is_below_minimum(store, given, case_size) and fits(store, given + 1, case_size))
+  }
+
+  short = max(0, store.display_minimum - store.stock)
+  min(short.ceil_div(case_size), max(0, store.shelf_limit - store.stock) / case_size)
+}
+
 // A store's demand, in lists that go up to the most that whole cases could put on its shelf.
 spec fn shelf_parts(store: Store, case_size: CaseSize) -> Parts {
   room = max(0, store.shelf_limit - store.stock) / case_size

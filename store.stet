@@ -241,3 +241,16 @@ pub fn Store.split(self, limit: Size) -> Split fails Problem {
   // The list is empty, or says that the cases come before any sale.
   Split.with_no_wait(Distribution.before_delivery(days, delivery, limit))
 }
+
+// A store's refusal, demand and losses are the same whatever its display minimum.
+pub proof fn minimum_changes_no_forecast(store: Store, display_minimum: u32, limit: Int) {
+  spec other = Store { ..store, display_minimum }
+
+  claim is_usable(other) == is_usable(store)
+  claim every problem: Problem {
+    is_first_problem(other, problem) == is_first_problem(store, problem)
+  }
+
+  claim identical(demand_of(other, limit), demand_of(store, limit))
+  claim identical(parts_of(other, limit), parts_of(store, limit))
+}
