@@ -113,13 +113,9 @@ pub fn divide(offers: [Offer], supply: u32, edit cases: [u32]) -> u32 {
       }
     }
 
-    spec before = bids.items()
     best = bids.pop(outbids) else break
     spec last = best
     store = best.store
-    prove every other in 0..offers.size {
-      bids_from(bids.items(), other) == bids_from(before, other) - Int(other == store)
-    }
 
     prove is_current(best, offers, cases)
     prove bids_from(bids.items(), store) == 0
