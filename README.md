@@ -3,7 +3,8 @@
 A library for a Rust planning job, which divides scarce cases of one product among stores by the
 sales that each case is expected to save. It convolves each store's daily sales histograms over its
 uncertain delivery time, so a store that sells in lumps isn't mistaken for its average. It also
-allows for the days that the cases spend on the road. Forecasting and ordering stay with the job.
+allows for the days that the cases spend on the road, and brings each store up to its display minimum
+first. Forecasting and ordering stay with the job.
 
 ## Using it
 Build the crate, and run the small job in hosts/rust:
@@ -22,7 +23,8 @@ fn main() -> Result<(), Box<dyn std::error::Error>> {
         delivery: vec![0.0, 0.5, 0.5],                    // after one day or two
         shelf_limit: 12,
         stock: 2,
-        arrival: vec![], // the cases are on the shelf now
+        arrival: vec![],    // the cases are on the shelf now
+        display_minimum: 0, // none
     };
     let steady = Store { daily_sales: vec![vec![0.0, 1.0]], ..lumpy.clone() }; // the same average
 
@@ -51,16 +53,24 @@ fn main() -> Result<(), Box<dyn std::error::Error>> {
   checked and scaled as `delivery` is, and an empty list means that they're there now. Until they
   come, the store sells from its own stock. `demand_before_delivery` and `expected_lost_sales` send
   nothing, so they only check it.
+- `display_minimum` is the least that a store should have on show, or 0 for none. Only `allocate`
+  uses it.
 - The *early loss* is the expected sales lost before the arrival or the next delivery, whichever comes
   first. No case can save it, and the lost sales include it. A *shortage* is any lost sale, early or
   late.
 - A store's *need* is the demand from the arrival until the next delivery that its own stock can't
   meet. It's 0 if the cases come too late.
-- `supply` is in cases. Sales, `stock` and `shelf_limit` are in single units.
+- `supply` is in cases. Sales, `stock`, `shelf_limit` and `display_minimum` are in single units.
 - A `Tail` is what lies beyond your array's end: the probability that demand is at least the array's
   length, and the expected demand above that length. From `lost_sales_if_sent` it's the same for need.
   A short array costs no accuracy.
 - Bad input is an `Err` that names the field, and from `allocate` the store.
+
+**Display minimums.** A store is *owed* the fewest whole cases that bring today's stock up to its
+minimum, whatever its sales and its arrival. The shelf limit still holds, so if those don't all fit,
+it's owed the ones that do, and stays below its minimum. Owed cases are placed before any others, even
+if they save nothing. If there are too few, each goes to the store that's still owed one where it saves
+the most. They count as already given when the rest are divided, and the outlooks include them.
 
 **Ties.** Savings are compared to about nine digits. One that's within a billionth of the whole case
 counts as the whole case, and any other is rounded to 30 significant bits. Those that are then equal
@@ -70,9 +80,9 @@ very close and still round apart. The lost sales that you get back keep all thei
 
 20,000 stores, with a week of 25-bin histograms and waits of up to 28 days, take about 0.3 s on one
 core. A store's work grows with its days × bins × shelf limit, and each case placed is one step of a
-heap. Zeros at the end of a histogram or of `delivery` don't count as bins or days. A store also keeps
-about 16 bytes for each unit that its shelf could hold and its demand could reach, so give real shelf
-limits if some sales are in the thousands.
+heap, owed or not. Zeros at the end of a histogram or of `delivery` don't count as bins or days. A
+store also keeps about 16 bytes for each unit that its shelf could hold and its demand could reach, so
+give real shelf limits if some sales are in the thousands.
 
 With arrivals spread over a week, those stores take about twice as long, and the very smallest take
 three to four times. A store with an arrival keeps up to 8 more bytes for each unit. Zeros at the end of
@@ -86,9 +96,14 @@ These hold for input of any size, as long as memory lasts.
 - The allocated and leftover cases add up to the supply.
 - No store is sent a case that would take it over its shelf limit.
 - No case is left over while a store has room for it.
-- No allocated case saves less than one more would at any store that still has room, once both
-  savings are rounded as above. A saving here is what the formulas below give for that store's own
-  input, including its arrival.
+- No case that isn't owed is placed while some store is still owed one. If the supply covers all that's
+  owed, every store gets what it's owed.
+
+**Best use.** These compare an allocated case with one more at any store that still has room, when both
+are owed or neither is. With every minimum at 0, that's every such pair.
+- The allocated case doesn't save less, once both savings are rounded as above. A saving here is what
+  the formulas below give for that store's own input, including its arrival, and on top of its earlier
+  cases, owed or not.
 - Without that rounding, it saves less by at most one part in a hundred million, plus 1e-50. Here a
   sum that comes to more than the whole case counts as the whole case. That the 1e-50 isn't needed is
   only tested.
@@ -110,6 +125,7 @@ These hold for input of any size, as long as memory lasts.
   sales lost before the arrival is only tested.
 - With an empty arrival list, the early loss is 0, and the savings and outlook come from the demand
   before the delivery alone, to the last digit.
+- A display minimum changes no refusal, and no answer of the three calls for one store.
 
 **Refusals:**
 - A store is refused exactly when its histograms, delivery or arrival probabilities are unusable, as
@@ -139,10 +155,13 @@ These hold for input of any size, as long as memory lasts.
   1e-11 of 1.
 - **That no other allocation loses fewer sales.** Small ones are compared with a search of all
   allocations, and those of hundreds of cases with the model's savings, to two billionths. Those with
-  arrivals are only compared with the model's savings.
+  arrivals are only compared with the model's savings. So are those with minimums, which may give up
+  sales to place what's owed.
 - **That a sure case's saving is within a billionth of the whole case.** That's tried with cases of
   100,001 units, and with waits of 10,000 days. Rounding grows with days × bins, so a wait of
   thousands of days on histograms of a million bins could use up that billionth.
+- **That minimums of 0 give the answers from before there were minimums.** The tests from then still
+  pass, and the two builds were compared by hand on 260,000 stores, bit for bit.
 - **That savings are rounded to exactly 30 bits,** and that those a hundred-millionth apart never tie,
   at every scale down to the smallest float.
 - **That zeros at the end of a list change no result,** and don't lengthen the convolutions. Nor do
@@ -151,4 +170,5 @@ These hold for input of any size, as long as memory lasts.
   tried with up to 3,000 days, and rounding to six decimals with up to 2,000.
 - **The calls from Rust.** test/hosts.sh runs the caller and its tests. Those compare the 20,000
   stores, and histograms of 1,000 bins, with a plain convolution that's written in Rust. With
-  arrivals, they follow each of the 20,000 shelves a day at a time.
+  arrivals, they follow each of the 20,000 shelves a day at a time. With minimums, they try one supply
+  that covers what's owed and one that doesn't.
