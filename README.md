@@ -90,41 +90,45 @@ three to four times. A store with an arrival keeps up to 8 more bytes for each u
 each.
 
 ## What's proved
-These hold for input of any size, as long as memory lasts.
+These hold for input of any size, as long as memory lasts. The proofs stop in two places:
+- A saving or a loss here is what the floating-point formulas in formula.stet give. That those are
+  accurate is only tested, and their last digits can change with the shelf limit or your array's length.
+- The crate's passing of values between Rust and the library is only tested.
 
-**Allocation,** for every call that returns:
+**Allocation,** for every call that succeeds:
 - The allocated and leftover cases add up to the supply.
 - No store is sent a case that would take it over its shelf limit.
 - No case is left over while a store has room for it.
-- No case that isn't owed is placed while some store is still owed one. If the supply covers all that's
-  owed, every store gets what it's owed.
+- No case that isn't owed is placed while some store is still owed one.
+- If the supply covers all that's owed, every store gets what it's owed. Only cases that fit are owed,
+  so a store can still end up below its minimum.
 
-**Best use.** These compare an allocated case with one more at any store that still has room, when both
-are owed or neither is. With every minimum at 0, that's every such pair.
-- The allocated case doesn't save less, once both savings are rounded as above. A saving here is what
-  the formulas below give for that store's own input, including its arrival, and on top of its earlier
-  cases, owed or not.
-- Without that rounding, it saves less by at most one part in a hundred million, plus 1e-50. Here a
-  sum that comes to more than the whole case counts as the whole case. That the 1e-50 isn't needed is
-  only tested.
-- If two rounded savings are equal, the store that has been given fewer wins, and then the earlier one.
-- Cases whose savings are within a billionth of the whole case are dealt out in that order, as far as
-  the shelves allow. That a sure case's saving comes out so close is only tested.
+**Best use.** Take any case that was placed, and any store that still has room for another. Unless one
+of those two cases is owed and the other isn't:
+- The placed case saves at least as much as the other would, once both savings are rounded as under
+  "Ties". Each saving allows for that store's arrival and its earlier cases.
+- Rounding costs the placed case at most one part in a hundred million of the other's saving, plus
+  1e-50 of a sale. No saving counts as more than the whole case. That the 1e-50 isn't needed is only
+  tested.
+- If the rounded savings are equal, the case went to the store that had fewer, or else to the earlier
+  store.
+- Savings within a billionth of the whole case always tie, so those cases are dealt out in turn. That a
+  sure case's saving comes out so close is only tested. Other savings that should be equal can, rarely,
+  round apart, and one store may then fill its shelf before the other gets a case.
 
 **The numbers:**
-- Each probability, tail, lost sale, early loss, saving and outlook is exactly what the formulas in
-  formula.stet give, except that a probability above 1 comes back as 1, and so does the probability
-  that need is at least 0. The formulas use every day of the wait with its own histogram, and have no
-  cutoff for a small probability. The proof stops there: they're floating-point sums in the code's own
-  order, and that they're accurate is only tested.
+- Each probability, tail, lost sale, early loss, saving and outlook is exactly what the formulas give.
+  They use every day of the wait with its own histogram, and have no cutoff for a small probability.
+  There are two exceptions: a probability that rounds to above 1 comes back as 1, and an empty array
+  for `lost_sales_if_sent` gets a tail whose probability is exactly 1.
 - No probability is below 0 or above 1, in your array, a `Tail` or an outlook. `expected_lost_sales`
   puts no negative loss in your array, and none that rises with more stock. That no result is NaN is
   only tested.
-- However much is sent, a store's lost sales are never below the early loss that's reported, and never
-  rise. That holds for the outlooks and for `lost_sales_if_sent`. That the early loss counts just the
-  sales lost before the arrival is only tested.
+- Sending more never raises a store's lost sales, and never takes them below the early loss that's
+  reported. That holds for the outlooks and for `lost_sales_if_sent`. That the early loss counts just
+  the sales lost before the arrival is only tested.
 - With an empty arrival list, the early loss is 0, and the savings and outlook come from the demand
-  before the delivery alone, to the last digit.
+  before the delivery alone.
 - A display minimum changes no refusal, and no answer of the three calls for one store.
 
 **Refusals:**
@@ -132,8 +136,8 @@ are owed or neither is. With every minimum at 0, that's every such pair.
   NOTES.md defines that, and your array is then unchanged.
 - The error names the first bad store, and the kind and place of its first problem. The wording of
   its message is only tested.
-- Every call ends. None is aborted by a bad index or an overflow, except perhaps in `Shelf.offer`,
-  which has the checks below.
+- Every call ends. None is aborted by a bad index or an overflow, except perhaps where `allocate` lists
+  a store's savings and makes the first check below.
 
 ## What's checked on every call
 - `allocate` checks that no saving is negative or NaN, and that no case's rounded saving is more than
