@@ -413,6 +413,24 @@ test "savings that differ only in their last digits tie, though neither is sure"
   expect allocated(stores, 1, 1) == ([1, 0], 0)
 }
 
+// Sold nothing on `idle` days. On the others it sold 40 units, 41 and so on, as `busy` counts them.
+fn sells_out(idle: F64, busy: List<F64>, wait: Size) -> Store {
+  history = [idle] + List.filled(39, 0.0) + busy
+  Store { daily_sales: [history], delivery: certain(wait), shelf_limit: 40, stock: 0 }
+}
+
+test "savings that are exactly a billionth short of the whole case tie" {
+  wait = each(8, 9, 10)
+  stores = [sells_out(1.0, [9.0], wait), sells_out(1.0, [3.0, 6.0], wait)]
+  expect allocated(stores, 10, 4) == ([5, 5], 0)
+}
+
+test "equal savings that are halfway between two numbers of 30 bits tie" {
+  wait = each(13, 14, 15)
+  stores = [sells_out(21.0, [7.0], wait), sells_out(21.0, [2.0, 5.0], wait)]
+  expect allocated(stores, 4, 10) == ([2, 2], 0)
+}
+
 fn expect_certain(probability: F64) { expect 1.0 - 1e-12 <= probability <= 1.0 }
 
 // These delivery probabilities add up to just over 1 once they're scaled.
