@@ -85,9 +85,10 @@ pub spec fn saving_at(store: Store, given: Int, case_size: CaseSize) -> F64 {
   formula.saved(demand, stock, stock + case_size)
 }
 
-// Whether that case is sure to sell, or falls short of it by no more than a billionth.
+// Whether that case is sure to sell, or falls short of it by no more than a billionth. The sum for
+// one that's exactly a billionth short can come out lower, so this allows a twentieth more.
 pub spec fn is_sure_to_sell(store: Store, given: Int, case_size: CaseSize) -> Bool {
-  saving_at(store, given, case_size) >= 0.999999999 * F64(case_size)
+  saving_at(store, given, case_size) >= (1.0 - 1.05e-9) * F64(case_size)
 }
 
 // That case's saving as it's compared with others.

@@ -42,3 +42,8 @@ fn check_even_shares(histories: &[u32], case_sizes: &[u32]) {
 fn common_histories_share_evenly() {
     check_even_shares(&[7, 10, 14, 20, 28, 30, 52, 56], &[1, 3, 4, 5, 6, 10, 12, 24]);
 }
+
+#[test]
+fn so_do_any_history_of_up_to_100_days_and_a_whole_year() {
+    check_even_shares(&(2..=100).chain([365]).collect::<Vec<_>>(), &[4, 6, 10]);
+}
