@@ -17,8 +17,10 @@
 4. No case is left over while some store has room for it.
 5. Probability beyond a buffer's end is reported, and still counts toward lost sales.
 6. Bad input is refused, and the job's arrays are then left as they were.
-7. Stores that are equally sure to sell a case share the supply evenly, as far as their shelves allow.
-   They may end up uneven by what they were owed, and no more.
+7. Stores where a case saves the same share the supply evenly, as far as their shelves allow. They may
+   end up uneven by what they were owed. The limit is a rare saving that's within a float's error of an
+   edge of the rounding, as README.md says under "Ties". Everyday round numbers must stay clear of those
+   edges, and savings within a billionth of the whole case always tie.
 8. No probability that the job gets back is below 0 or above 1.
 9. No case is credited with a sale that was lost before it arrived. However much is sent, a store's
    lost sales are never below its early loss, and never rise.

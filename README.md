@@ -72,11 +72,22 @@ it's owed the ones that do, and stays below its minimum. Owed cases are placed b
 if they save nothing. If there are too few, each goes to the store that's still owed one where it saves
 the most. They count as already given when the rest are divided, and the outlooks include them.
 
-**Ties.** Savings are compared to about nine digits. One that's within a billionth of the whole case
-counts as the whole case, and any other is rounded to 30 significant bits. Those that are then equal
-tie: the store that has been given fewer cases wins, and then the earlier one. So cases that are sure
-to sell are dealt out in turn, and a tiny saving still beats none. Two savings that aren't sure can be
-very close and still round apart. The lost sales that you get back keep all their digits.
+**Ties.** Savings are compared to about nine digits. One that's within 1.0753 billionths of the whole
+case counts as the whole case. Any other is rounded to 30 significant bits, and goes up if it's more than
+0.490208 of the way to the next such number. Those that are then equal tie: the store that has been
+given fewer cases wins, and then the earlier one. So cases that are sure to sell are dealt out in turn,
+and a tiny saving still beats none. The lost sales that you get back keep all their digits.
+
+**The limit of that rule.** A saving is a sum of floats, which is usually off by a few parts in 1e15 or
+less. So equal savings can still round apart if they're that close to one of the rule's edges, and one
+store may then fill its shelf before another gets a case. That's roughly one arbitrary saving in a
+million, and more with very long waits or very large cases. The two odd numbers put the edges where
+these round savings don't fall:
+- A store that sells out on its first day that isn't idle, with a history of up to 100 days or of 182,
+  364 or 365, a wait of exactly 1 to 28 days, and a case of 1, 3, 5, 9, 15 or 25 units, doubled any
+  number of times.
+- A case that either sells whole or not at all, with a chance of six decimals.
+- A fraction of up to 1,000 parts, or a number of up to 40 bits.
 
 20,000 stores, with a week of 25-bin histograms and waits of up to 28 days, take about 0.3 s on one
 core. A store's work grows with its days × bins × shelf limit, and each case placed is one step of a
@@ -112,9 +123,9 @@ of those two cases is owed and the other isn't:
   tested.
 - If the rounded savings are equal, the case went to the store that had fewer, or else to the earlier
   store.
-- Savings within a billionth of the whole case always tie, so those cases are dealt out in turn. That a
-  sure case's saving comes out so close is only tested. Other savings that should be equal can, rarely,
-  round apart, and one store may then fill its shelf before the other gets a case.
+- Savings within 1.05 billionths of the whole case always tie, so those cases are dealt out in turn.
+  That a saving that's truly within a billionth comes out so close is only tested. So is that other
+  equal savings tie, within the limit under "Ties".
 
 **The numbers:**
 - Each probability, tail, lost sale, early loss, saving and outlook is exactly what the formulas give.
@@ -164,6 +175,9 @@ of those two cases is owed and the other isn't:
 - **That a sure case's saving is within a billionth of the whole case.** That's tried with cases of
   100,001 units, and with waits of 10,000 days. Rounding grows with days × bins, so a wait of
   thousands of days on histograms of a million bins could use up that billionth.
+- **That equal savings tie on round numbers.** Each kind that's listed under "Ties" has to round the same
+  when it's off by 5e-15 of itself. From Rust, six stores have to share evenly in each of about 490,000
+  mixes of history, idle days, wait and case size.
 - **That minimums of 0 give the answers from before there were minimums.** The tests from then still
   pass, and the two builds were compared by hand on 260,000 stores, bit for bit.
 - **That savings are rounded to exactly 30 bits,** and that those a hundred-millionth apart never tie,

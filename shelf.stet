@@ -201,14 +201,29 @@ fn Shelf.saving(self, given: u32) -> F64 {
 }
 
 // A saving to about nine digits, so that the last digits of a sum don't decide who gets a case.
+// They still do for a saving that's at an edge between two results, and round numbers land on round
+// edges. So both numbers below were picked to keep clear of the savings that shelf.tests lists.
 fn rounded(saving: F64, case_size: CaseSize) -> F64 {
-  // Rounding alone would split the sure cases of a size that's halfway between two results.
-  if saving >= 0.999999999 * F64(case_size) { return F64(case_size) }
+  // Rounding alone would split the sure cases of a size that's at an edge.
+  if saving >= (1.0 - 1.0753e-9) * F64(case_size) { return F64(case_size) }
+
+  // This rounds up from 0.490208 of a step, and not from a half.
+  raised = saving + 0.009792 * step_at(saving)
 
   // This is Veltkamp's split: a factor of 2^23 + 1 leaves the nearest number with 53 - 23 = 30
   // significant bits. Unlike a mask on the bits, it keeps the smallest floats apart, and above 0.
-  scaled = saving * 8_388_609.0
-  scaled - (scaled - saving)
+  scaled = raised * 8_388_609.0
+  scaled - (scaled - raised)
+}
+
+// The gap between the numbers of 30 significant bits that are just below a saving.
+fn step_at(saving: F64) -> F64 {
+  claim if 0.0 <= saving <= 1e10 { 0.0 <= result <= saving * 2e-9 + 1e-52 }
+
+  // Floats that are 2^23 times as large have that gap, and a factor of 1 - 2^-53 gives the next one
+  // down. The prover can't follow `nextafter`.
+  scaled = saving * 8_388_608.0
+  scaled - scaled * 0.9999999999999999
 }
 
 // Rounding never makes a tie of savings that clearly differ, or swaps them.

@@ -77,7 +77,7 @@ test "a sure case is rounded to the whole case, at any size" (drawn: CaseSize) {
   expect rounded(F64(case_size) * (1.0 + error), case_size) == F64(case_size)
 }
 
-test "any other saving is rounded to the nearest number of 30 bits" (seed: u64) {
+test "any other saving is rounded to 30 bits, and up from 0.490208 of a step" (seed: u64) {
   var rng = random.new(seed)
   for exponent in -1073..=31 {
     saving = (0.5 + rng.float() / 2.0).ldexp(exponent)
@@ -85,7 +85,15 @@ test "any other saving is rounded to the nearest number of 30 bits" (seed: u64) 
     // Both are counted in units of the saving's 30th bit.
     shift = 30 - saving.frexp().1
     units = rounded(saving, u32.max_value()).ldexp(shift)
-    expect units == units.round() and (units - saving.ldexp(shift)).abs() <= 0.5
+    exact = saving.ldexp(shift)
+    past_edge = exact - exact.floor() - 0.490208
+
+    // The one float that's nearest to the edge may go either way.
+    if past_edge.abs() <= (saving.nextafter(F64.infinity()) - saving).ldexp(shift) / 2.0 {
+      expect units == exact.floor() or units == exact.ceil()
+    } else {
+      expect units == if past_edge > 0.0 { exact.ceil() } else { exact.floor() }
+    }
   }
 }
 
