@@ -826,8 +826,9 @@ test "a case is owed even if it can't come in time" {
 }
 
 test "the calls for one store ignore its minimum" {
-  plain = each(Store { ..seller(1), arrival: certain(9) }, lumpy(), lumpy_on_the_road())
-  store = Store { ..plain, display_minimum: each(4, 99) }
+  late = Store { ..seller(1), arrival: certain(9) }
+  plain = each(late, seller(0, 0, 40), lumpy(), lumpy_on_the_road())
+  store = Store { ..plain, display_minimum: each(4, 41, 99, u32.max_value()) }
   var first = List.filled(6, 7.0), second = List.filled(6, 7.0)
   expect demand_before_delivery(plain, edit first) == demand_before_delivery(store, edit second)
   expect first == second
@@ -860,6 +861,28 @@ test "a minimum that whole cases can't reach on the shelf gets the cases that fi
 test "a store with no room gets nothing, whatever its minimum" {
   full = Store { ..seller(1, 20, shelf_limit: each(0, 5, 8)), stock: 5 }
   expect allocated([full, seller(1)], 4, 4) == ([0, 3], 1)
+}
+
+test "a minimum above the shelf limit is refused, before any later store" {
+  var cases: List<u32> = [7, 7]
+  minimum = each(41, u32.max_value())
+  second = Store { ..seller(10, 0, 40), daily_sales: [each(certain(10), [0.0])] }
+  stores = [seller(0, minimum, 40), second]
+  expect allocate(stores, 10, 4, edit cases) fails BadStore { store: 0, .. }
+  expect cases == [7, 7]
+}
+
+test "a minimum is a store's last problem" {
+  var cases: List<u32> = [7, 7]
+  stores = [Store { ..seller(0, 41, 40), arrival: [0.5] }, seller(10, 0, 40)]
+  expect refusal(stores, edit cases) == BadStore { store: 0, problem: :bad_arrival_total(0.5) }
+}
+
+test "a minimum at the shelf limit is accepted, and so is any with a limit of 0" {
+  other = seller(10, 0, 40)
+  expect allocated([seller(0, 40, 40), other], 10, 4) == ([10, 0], 0)
+  expect allocated([seller(0, 41, 0), other], 10, 4) == ([0, 10], 0)
+  expect allocated([seller(0, 10, 10), other], 5, 4) == ([2, 3], 0)
 }
 
 test "the largest minimums are met exactly" {
