@@ -10,7 +10,7 @@ import ./shelf {
   is_no_worse, is_sure_to_sell, more_cases_lose_no_more, outlook_at, rounding_keeps_apart,
   saving_at,
 }
-import ./store { Problem, Store, demand_of, is_first_problem, is_usable, parts_of }
+import ./store { Problem, Store, demand_of, is_allocatable, is_first_problem, is_usable, parts_of }
 
 // Sets `probabilities[n]` to the probability that demand before the next delivery is exactly n
 // units. Returns the tail at `probabilities.size`, which is all that the buffer has no room for.
@@ -200,16 +200,16 @@ export fn allocate(stores: [Store], supply: u32, case_size: CaseSize, edit cases
   // An offer checks as it runs that its savings are numbers, and that they never rise.
   claim never panics except [Shelf.offer]
   claim terminates
-  claim succeeds == every store in stores { is_usable(store) }
+  claim succeeds == every store in stores { is_allocatable(store) }
   claim if fails { cases == old cases }
   claim if succeeds { result.outlooks.size == stores.size }
 
   // **A refusal names the first bad store,** and that store's first problem.
   claim if fails bad {
     bad.store < stores.size
-      and not is_usable(stores[bad.store])
+      and not is_allocatable(stores[bad.store])
       and is_first_problem(stores[bad.store], bad.problem)
-      and every n in 0..bad.store { is_usable(stores[n]) }
+      and every n in 0..bad.store { is_allocatable(stores[n]) }
   }
 
   // **No case is lost or invented.**
@@ -218,6 +218,13 @@ export fn allocate(stores: [Store], supply: u32, case_size: CaseSize, edit cases
   // **No shelf is overfilled.** One that already was gets nothing.
   claim if succeeds {
     every n in 0..stores.size { cases[n] == 0 or fits(stores[n], cases[n], case_size) }
+  }
+
+  // **No case goes toward a minimum that the shelf could never hold.**
+  claim if succeeds {
+    every n in 0..stores.size {
+      cases[n] == 0 or stores[n].display_minimum <= stores[n].shelf_limit
+    }
   }
 
   // **Nothing is held back** while a shelf has room for it.

@@ -893,6 +893,21 @@ test "the largest minimums are met exactly" {
   expect allocated([stores[0], Store { ..stores[1], stock: most - 2 }], 3, 1) == ([1, 2], 0)
 }
 
+// Does as the job would: checks that each minimum above a shelf limit is refused in its turn, and
+// lowers it to that limit.
+fn with_minimums_mended(take stores: List<Store>) -> List<Store> {
+  var cases = List.filled(stores.size, u32(7))
+  for n in 0..stores.size {
+    if 0 < stores[n].shelf_limit < stores[n].display_minimum {
+      expect refusal(stores, edit cases) is some(bad) and bad.store == n
+      expect cases.all(count => count == 7)
+      stores[n].display_minimum = stores[n].shelf_limit
+    }
+  }
+
+  stores
+}
+
 test "among minimums, arrivals and uncertain sales, each case goes where it saves the most" (
   samples: [(Sample, model.Weights, Small); 3],
   supply: Small,
@@ -902,7 +917,7 @@ test "among minimums, arrivals and uncertain sales, each case goes where it save
     Store { ..sample.store(), arrival: model.shares(roads), display_minimum }
   })
 
-  expect_best_use(stores, supply, case_size)
+  expect_best_use(with_minimums_mended(stores), supply, case_size)
 }
 
 // The ticket's two rounds, for stores that sell the same every day, and so save whole numbers.
@@ -930,11 +945,12 @@ fn in_two_rounds(stores: [Store], supply: u32, case_size: CaseSize) -> (List<u32
 
 test "every supply is divided as if the owed cases had a round of their own" (seed: u64) {
   var rng = random.new(seed)
-  stores = List.filled_by(rng.below(6), _ => Store {
+  drawn = List.filled_by(rng.below(6), _ => Store {
     ..seller(rng.below(5), u32(rng.below(2) * rng.below(20)), u32(rng.below(24))),
     stock: u32(rng.below(8)),
   })
 
+  stores = with_minimums_mended(drawn)
   case_size = CaseSize(1 + rng.below(5))
   for supply in 0..u32(80 / case_size) {
     expect allocated(stores, supply, case_size) == in_two_rounds(stores, supply, case_size)

@@ -70,6 +70,11 @@ pub spec fn is_usable(store: Store) -> Bool {
     and (store.arrival.size == 0 or are_waits(store.arrival))
 }
 
+// An allocation checks the display minimum too. A shelf limit of 0 only keeps the store out.
+pub spec fn is_allocatable(store: Store) -> Bool {
+  is_usable(store) and (store.shelf_limit == 0 or store.display_minimum <= store.shelf_limit)
+}
+
 spec fn are_waits(waits: [F64]) -> Bool {
   are_weights(waits)
     and (waits.sum() - 1.0).abs()
