@@ -1,11 +1,7 @@
 # Notes
 
 ## Open questions
-- **What if a display minimum doesn't fit on the shelf?** The ticket owes a store the cases that reach
-  its minimum, and SPEC.md says that no shelf limit is exceeded. They can clash even when the minimum
-  is within the limit: an empty store with a minimum and a limit of 10 would need three cases of 4.
-  For now the shelf limit wins. That store is owed the two cases that fit, stays below its minimum,
-  and holds up no other store. Nothing is refused or reported.
+None.
 
 ## Rules that must always hold
 1. No case is lost or invented: the allocated and leftover cases add up to the supply.
@@ -30,6 +26,8 @@
     whole cases that bring today's stock up to its display minimum, or as many of those as fit.
 12. A display minimum of 0 means none. With every minimum at 0, allowing for minimums changes no digit
     of any answer.
+13. An allocation refuses a store whose display minimum is above its shelf limit, whatever its stock,
+    unless that limit is 0. The three calls for one store ignore the minimum.
 
 ## Other rules
 - The days' sales, the arrival and the next delivery are all independent. Demand that finds an empty
@@ -50,8 +48,8 @@
   accepted is scaled away. An arrival list that isn't empty is checked and scaled in the same way, by
   every call.
 - One unusable store fails the whole allocation, even if it has no room. The first such store is
-  named, with its first problem: the histograms are checked in order, then the delivery, and then the
-  arrival.
+  named, with its first problem: the histograms are checked in order, then the delivery, then the
+  arrival, and then the display minimum.
 - A case size of 0, or an allocation array of the wrong length, is rejected as `InvalidArgument`.
 - A store that's already over its shelf limit is accepted, and gets nothing.
 - Rounding can leave a certain event's probability just under 1.

@@ -54,7 +54,8 @@ fn main() -> Result<(), Box<dyn std::error::Error>> {
   come, the store sells from its own stock. `demand_before_delivery` and `expected_lost_sales` send
   nothing, so they only check it.
 - `display_minimum` is the least that a store should have on show, or 0 for none. Only `allocate`
-  uses it.
+  uses it, and refuses one that's above `shelf_limit`, whatever the stock. The exception is a limit of
+  0, which just keeps the store out.
 - The *early loss* is the expected sales lost before the arrival or the next delivery, whichever comes
   first. No case can save it, and the lost sales include it. A *shortage* is any lost sale, early or
   late.
@@ -68,9 +69,10 @@ fn main() -> Result<(), Box<dyn std::error::Error>> {
 
 **Display minimums.** A store is *owed* the fewest whole cases that bring today's stock up to its
 minimum, whatever its sales and its arrival. The shelf limit still holds, so if those don't all fit,
-it's owed the ones that do, and stays below its minimum. Owed cases are placed before any others, even
-if they save nothing. If there are too few, each goes to the store that's still owed one where it saves
-the most. They count as already given when the rest are divided, and the outlooks include them.
+it's owed the ones that do, and stays below its minimum, which isn't refused or reported. Owed cases are
+placed before any others, even if they save nothing. If there are too few, each goes to the store that's
+still owed one where it saves the most. They count as already given when the rest are divided, and the
+outlooks include them.
 
 **Ties.** Savings are compared to about nine digits. One that's within 1.0753 billionths of the whole
 case counts as the whole case. Any other is rounded to 30 significant bits, and goes up if it's more than
@@ -109,6 +111,7 @@ These hold for input of any size, as long as memory lasts. The proofs stop in tw
 **Allocation,** for every call that succeeds:
 - The allocated and leftover cases add up to the supply.
 - No store is sent a case that would take it over its shelf limit.
+- No case goes to a store whose display minimum is above its shelf limit.
 - No case is left over while a store has room for it.
 - No case that isn't owed is placed while some store is still owed one.
 - If the supply covers all that's owed, every store gets what it's owed. Only cases that fit are owed,
@@ -140,11 +143,12 @@ of those two cases is owed and the other isn't:
   the sales lost before the arrival is only tested.
 - With an empty arrival list, the early loss is 0, and the savings and outlook come from the demand
   before the delivery alone.
-- A display minimum changes no refusal, and no answer of the three calls for one store.
+- A display minimum changes no refusal or answer of the three calls for one store.
 
 **Refusals:**
 - A store is refused exactly when its histograms, delivery or arrival probabilities are unusable, as
-  NOTES.md defines that, and your array is then unchanged.
+  NOTES.md defines that, or when `allocate` finds its display minimum above a shelf limit that isn't 0.
+  Your array is then unchanged.
 - The error names the first bad store, and the kind and place of its first problem. The wording of
   its message is only tested.
 - Every call ends. None is aborted by a bad index or an overflow, except perhaps where `allocate` lists

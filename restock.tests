@@ -156,8 +156,8 @@ test "a bad store is named, even if it has no room, and nothing is allocated" {
   expect cases == [7, 7]
 }
 
-fn refusal(stores: [Store], edit cases: [u32]) -> BadStore? {
-  _ = allocate(stores, 3, 4, edit cases) catch bad { return bad }
+fn refusal(stores: [Store], edit cases: [u32], supply: u32 = 3) -> BadStore? {
+  _ = allocate(stores, supply, 4, edit cases) catch bad { return bad }
   none
 }
 
@@ -852,14 +852,14 @@ test "a store still gets more than its minimum, until its shelf is full" {
 }
 
 test "a minimum that whole cases can't reach on the shelf gets the cases that fit" {
-  stores = [seller(10), seller(0, each(9, 10, 11, u32.max_value()), shelf_limit: 10)]
+  stores = [seller(10), seller(0, each(9, 10), shelf_limit: 10)]
   expect allocated(stores, 2, 4) == ([0, 2], 0)
   expect allocated(stores, 3, 4) == ([1, 2], 0)
   expect allocated(stores, 9, 4) == ([3, 2], 4)
 }
 
 test "a store with no room gets nothing, whatever its minimum" {
-  full = Store { ..seller(1, 20, shelf_limit: each(0, 5, 8)), stock: 5 }
+  full = Store { ..each(seller(1, 20, 0), seller(1, 5, 5), seller(1, 8, 8)), stock: 5 }
   expect allocated([full, seller(1)], 4, 4) == ([0, 3], 1)
 }
 
@@ -868,8 +868,17 @@ test "a minimum above the shelf limit is refused, before any later store" {
   minimum = each(41, u32.max_value())
   second = Store { ..seller(10, 0, 40), daily_sales: [each(certain(10), [0.0])] }
   stores = [seller(0, minimum, 40), second]
-  expect allocate(stores, 10, 4, edit cases) fails BadStore { store: 0, .. }
+  expect refusal(stores, edit cases, supply: 10)
+    == BadStore { store: 0, problem: :bad_display_minimum(minimum, 40) }
   expect cases == [7, 7]
+}
+
+test "such a minimum is refused whatever the stock, even if no case would fit" {
+  var cases: List<u32> = [7, 7]
+  (minimum, limit): (u32, u32) = each((11, 10), (u32.max_value(), 10), (20, 5), (20, 8))
+  store = Store { ..seller(1, minimum, limit), stock: each(0, 5, 20, u32.max_value()) }
+  expect refusal([seller(1), store], edit cases)
+    == BadStore { store: 1, problem: :bad_display_minimum(minimum, limit) }
 }
 
 test "a minimum is a store's last problem" {

@@ -3,7 +3,7 @@
 import ./auction { Offer, Saving }
 import ./distribution { Tails, capped }
 import ./formula { Parts }
-import ./store { Problem, Store, demand_of, is_first_problem, is_usable, parts_of }
+import ./store { Problem, Store, demand_of, is_allocatable, is_first_problem, is_usable, parts_of }
 
 // The units in a case.
 pub type CaseSize = u32 where it >= 1
@@ -156,7 +156,7 @@ pub proof fn no_arrival_changes_nothing(store: Store, cases: Size, case_size: Ca
 spec fn is_same(a: F64, b: F64) -> Bool { a == b or (a.is_nan() and b.is_nan()) }
 
 pub fn Shelf.of(store: Store, case_size: CaseSize) -> Shelf fails Problem {
-  claim succeeds == is_usable(store)
+  claim succeeds == is_allocatable(store)
   claim if fails problem { is_first_problem(store, problem) }
   claim if succeeds {
     identical(result.store, store) and result.case_size == case_size
@@ -176,6 +176,12 @@ pub fn Shelf.of(store: Store, case_size: CaseSize) -> Shelf fails Problem {
   // No case can meet demand beyond a full shelf, so the overflow says all that's needed about it.
   fullest = Int(store.stock) + Int(room) * Int(case_size)
   split = store.split(fullest + 1)
+
+  // This comes after the checks that `split` makes, since it's a store's last problem.
+  if 0 < store.shelf_limit < store.display_minimum {
+    fail Problem.bad_display_minimum(store.display_minimum, store.shelf_limit)
+  }
+
   Shelf {
     store: proof_only(store),
     stock: store.stock,

@@ -20,7 +20,8 @@ pub data Store {
   // of sales. If it's empty, they're on the shelf now.
   arrival: List<F64> = [],
   // The least that it should have on show, or 0 for none. The whole cases that bring its current
-  // stock up to this are allocated before any others, as far as they fit on the shelf.
+  // stock up to this are allocated before any others, as far as they fit on the shelf. An
+  // allocation refuses one that's above the shelf limit, unless that's 0.
   display_minimum: u32 = 0,
 }
 
@@ -40,6 +41,8 @@ pub type Problem =
   | bad_arrival_probability(days: Size)
   // The arrival probabilities add up to this, which is further from 1 than rounding can explain.
   | bad_arrival_total(total: F64)
+  // The display minimum is above a shelf limit that isn't 0. Only an allocation refuses that.
+  | bad_display_minimum(minimum: u32, shelf_limit: u32)
 
 pub Problem is Shown {
   fn text(self) -> Text {
@@ -51,6 +54,8 @@ pub Problem is Shown {
       :bad_delivery_total(sum) => "delivery adds up to {sum}, and not to 1"
       :bad_arrival_probability(days) => "arrival[{days}] is negative or isn't finite"
       :bad_arrival_total(sum) => "arrival adds up to {sum}, and not to 1"
+      :bad_display_minimum(minimum, limit) =>
+        "display_minimum is {minimum}, which is above the shelf limit of {limit}"
     }
   }
 }
@@ -96,7 +101,8 @@ spec fn are_weights(weights: [F64]) -> Bool {
 spec fn is_weight(weight: F64) -> Bool { weight.is_finite() and weight >= 0.0 }
 
 // Whether a store really has this problem, at the place that it names, and has none before it. The
-// histograms come first, in order, then the delivery probabilities, and then the arrival's.
+// histograms come first, in order, then the delivery probabilities, then the arrival's, and then
+// the display minimum.
 pub spec fn is_first_problem(store: Store, problem: Problem) -> Bool {
   days = store.daily_sales
   match problem {
@@ -113,6 +119,10 @@ pub spec fn is_first_problem(store: Store, problem: Problem) -> Bool {
       and are_waits(store.delivery)
       and store.arrival.size > 0
       and is_bad_total(store.arrival, sum)
+    :bad_display_minimum(minimum, limit) => is_usable(store)
+      and not is_allocatable(store)
+      and minimum == store.display_minimum
+      and limit == store.shelf_limit
   }
 }
 
@@ -247,13 +257,13 @@ pub fn Store.split(self, limit: Size) -> Split fails Problem {
   Split.with_no_wait(Distribution.before_delivery(days, delivery, limit))
 }
 
-// A store's refusal, demand and losses are the same whatever its display minimum.
+// The calls for one store give the same refusal, demand and losses whatever its display minimum.
 pub proof fn minimum_changes_no_forecast(store: Store, display_minimum: u32, limit: Int) {
   spec other = Store { ..store, display_minimum }
 
   claim is_usable(other) == is_usable(store)
   claim every problem: Problem {
-    is_first_problem(other, problem) == is_first_problem(store, problem)
+    is_usable(store) or is_first_problem(other, problem) == is_first_problem(store, problem)
   }
 
   claim identical(demand_of(other, limit), demand_of(store, limit))

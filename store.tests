@@ -125,4 +125,6 @@ test "a problem's message names the field" {
   expect "{Problem.bad_delivery_total(0.75)}" == "delivery adds up to 0.75, and not to 1"
   expect "{Problem.bad_arrival_probability(4)}" == "arrival[4] is negative or isn't finite"
   expect "{Problem.bad_arrival_total(0.75)}" == "arrival adds up to 0.75, and not to 1"
+  expect "{Problem.bad_display_minimum(41, 40)}"
+    == "display_minimum is 41, which is above the shelf limit of 40"
 }

@@ -40,6 +40,18 @@ fn a_store_below_its_display_minimum_comes_first_as_far_as_its_shelf_allows() {
 }
 
 #[test]
+fn a_minimum_above_the_shelf_limit_is_named_and_nothing_is_allocated() {
+    let mut cases = [99; 2];
+    let stores = [store(0, 12), Store { display_minimum: u32::MAX, ..store(0, 40) }];
+    let error = allocate(&stores, 10, 4, &mut cases).unwrap_err();
+    assert_eq!(
+        error.to_string(),
+        "store 1: display_minimum is 4294967295, which is above the shelf limit of 40"
+    );
+    assert_eq!(cases, [99; 2]);
+}
+
+#[test]
 fn the_largest_numbers_do_not_overflow() {
     let most = u32::MAX;
     let mut cases = [99; 3];
