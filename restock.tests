@@ -965,3 +965,42 @@ test "every supply is divided as if the owed cases had a round of their own" (se
     expect allocated(stores, supply, case_size) == in_two_rounds(stores, supply, case_size)
   }
 }
+
+// What each of the four calls returns for a store, and leaves in its array.
+data Answers { tails: List<Tail>, shortfall: Shortfall, plan: Plan, arrays: List<List<F64>> }
+
+fn answers(store: Store) -> Answers {
+  var chances = List.filled(6, 7.0), lost = List.filled(6, 7.0), cases = List.filled(2, u32(7))
+  tails: List<Tail> = [
+    demand_before_delivery(store, edit chances),
+    expected_lost_sales(store, edit lost),
+  ]
+  (lost_if_sent, shortfall) = if_sent(store, 6)
+  plan = allocate([store, lumpy()], 3, 1, edit cases)
+  Answers { tails, shortfall, plan, arrays: [chances, lost, lost_if_sent, cases.map(n => F64(n))] }
+}
+
+fn ending_in(remainder: F64) -> List<F64> { [0.0, 0.8, 0.2, remainder] }
+
+test "a delivery's remainder that's just below 0 counts as 0" {
+  found = answers(Store { ..seller(1, 0, 40), delivery: ending_in(each(1.0 - 0.8 - 0.2, -1e-9)) })
+  expect found == answers(Store { ..seller(1, 0, 40), delivery: ending_in(0.0) })
+  expect found.plan.outlooks[0].lost_sales_before.is_near(1.2, 1e-12)
+}
+
+test "so does an arrival's" {
+  found = answers(Store { ..seller(1, 0, 40), arrival: ending_in(each(1.0 - 0.8 - 0.2, -1e-9)) })
+  expect found == answers(Store { ..seller(1, 0, 40), arrival: ending_in(0.0) })
+  expect found.shortfall.early_loss.is_near(1.2, 1e-12)
+}
+
+test "anything lower is refused, and so is any negative weight" {
+  var cases: List<u32> = [7]
+  waits = ending_in(each(-2e-9, F64(-1e-9).nextafter(-1.0)))
+  expect refusal([Store { ..seller(1), delivery: waits }], edit cases)
+    == BadStore { store: 0, problem: :bad_delivery_probability(3) }
+  expect refusal([Store { ..seller(1), arrival: waits }], edit cases)
+    == BadStore { store: 0, problem: :bad_arrival_probability(3) }
+  expect refusal([Store { ..seller(1), daily_sales: [[0.8, 0.2, 1.0 - 0.8 - 0.2]] }], edit cases)
+    == BadStore { store: 0, problem: :bad_weight(0, 2) }
+}
