@@ -1004,3 +1004,41 @@ test "anything lower is refused, and so is any negative weight" {
   expect refusal([Store { ..seller(1), daily_sales: [[0.8, 0.2, 1.0 - 0.8 - 0.2]] }], edit cases)
     == BadStore { store: 0, problem: :bad_weight(0, 2) }
 }
+
+// Takes each zero below 0, by anything from the smallest float up to a billionth.
+fn with_remainders(edit rng: random.Rng, waits: [F64]) -> List<F64> {
+  waits.map(chance => match rng.below(3) {
+    _ if chance != 0.0 => chance
+    0 => -1e-9
+    1 => -1e-9 * rng.float()
+    else => F64(-1e-9).ldexp(-rng.below(1045))
+  })
+}
+
+test "remainders on any days change no answer, however many there are" (seed: u64) {
+  var rng = random.new(seed)
+  var plain = store_of(model.any_forecast(edit rng), u32(rng.below(5)), 12)
+  plain.arrival = if rng.below(4) == 0 { [] } else { model.any_arrival(edit rng) }
+  plain.delivery += List.filled(rng.below(2) * rng.below(300), 0.0)
+
+  delivery = with_remainders(edit rng, plain.delivery)
+  arrival = with_remainders(edit rng, plain.arrival)
+  expect answers(Store { ..plain, delivery, arrival }) == answers(plain)
+}
+
+test "nor do they count toward a total, or toward what it may be off by" {
+  var cases: List<u32> = [7]
+  start: List<F64> = each([0.5, 0.499998], [0.5, 0.499997], [0.5, 0.500003], [0.0], [0.5, -0.5])
+  waits = start + List.filled(each(1, 3000), -1e-9)
+  expect refusal([Store { ..seller(1), delivery: waits }], edit cases)
+    == refusal([Store { ..seller(1), delivery: start }], edit cases)
+  expect refusal([Store { ..seller(1), arrival: waits }], edit cases)
+    == refusal([Store { ..seller(1), arrival: start }], edit cases)
+}
+
+test "the last day can take what's left of any whole percents" {
+  first = each(0..=100)
+  (a, b) = (F64(first) / 100.0, F64(100 - first) / 100.0)
+  found = answers(Store { ..seller(1), delivery: [0.0, a, b, 1.0 - a - b] })
+  expect found.plan.outlooks[0].lost_sales_before.is_near(a + 2.0 * b, 1e-12)
+}

@@ -71,8 +71,13 @@ fn tolerance(waits: [F64]) -> F64 {
 
 pub spec fn is_usable(store: Store) -> Bool {
   are_histograms(store.daily_sales)
-    and are_waits(store.delivery)
-    and (store.arrival.size == 0 or are_waits(store.arrival))
+    and are_waits(counted(store.delivery))
+    and (store.arrival.size == 0 or are_waits(counted(store.arrival)))
+}
+
+// What delivery or arrival probabilities count as, in every check and every answer.
+spec fn counted(waits: [F64]) -> List<F64> {
+  waits.map(chance => if -1e-9 <= chance < 0.0 { 0.0 } else { chance })
 }
 
 // An allocation checks the display minimum too. A shelf limit of 0 only keeps the store out.
@@ -105,20 +110,21 @@ spec fn is_weight(weight: F64) -> Bool { weight.is_finite() and weight >= 0.0 }
 // the display minimum.
 pub spec fn is_first_problem(store: Store, problem: Problem) -> Bool {
   days = store.daily_sales
+  (delivery, arrival) = (counted(store.delivery), counted(store.arrival))
   match problem {
     :no_histograms => days.size == 0
     :bad_weight(day, units) => is_first_bad_day(days, day) and is_first_bad_weight(days[day], units)
     :bad_histogram_total(day) => is_first_bad_day(days, day) and are_weights(days[day])
     :bad_delivery_probability(wait) =>
-      are_histograms(days) and is_first_bad_weight(store.delivery, wait)
-    :bad_delivery_total(sum) => are_histograms(days) and is_bad_total(store.delivery, sum)
+      are_histograms(days) and is_first_bad_weight(delivery, wait)
+    :bad_delivery_total(sum) => are_histograms(days) and is_bad_total(delivery, sum)
     :bad_arrival_probability(wait) => are_histograms(days)
-      and are_waits(store.delivery)
-      and is_first_bad_weight(store.arrival, wait)
+      and are_waits(delivery)
+      and is_first_bad_weight(arrival, wait)
     :bad_arrival_total(sum) => are_histograms(days)
-      and are_waits(store.delivery)
-      and store.arrival.size > 0
-      and is_bad_total(store.arrival, sum)
+      and are_waits(delivery)
+      and arrival.size > 0
+      and is_bad_total(arrival, sum)
     :bad_display_minimum(minimum, limit) => is_usable(store)
       and not is_allocatable(store)
       and minimum == store.display_minimum
@@ -185,7 +191,7 @@ pub spec fn demand_of(store: Store, limit: Int) -> Demand {
   claim if is_usable(store) { formula.has_no_negatives(result) }
 
   days = store.daily_sales.map(weights => formula.shares(weights))
-  delivery = formula.shares(store.delivery)
+  delivery = formula.shares(counted(store.delivery))
   prove if is_usable(store) {
     formula.has_no_negatives(formula.from_day(days, delivery, limit, 0))
   } by {
@@ -214,12 +220,12 @@ pub fn Store.demand(self, limit: Size) -> Distribution fails Problem {
 pub spec fn parts_of(store: Store, limit: Int) -> Parts {
   claim if is_usable(store) { formula.are_not_negative(result) }
 
-  arrival = formula.shares(store.arrival)
+  arrival = formula.shares(counted(store.arrival))
   if arrival.size <= 1 { return formula.with_no_wait(demand_of(store, limit)) }
 
   journey = Journey {
     days: store.daily_sales.map(weights => formula.shares(weights)),
-    delivery: formula.shares(store.delivery),
+    delivery: formula.shares(counted(store.delivery)),
     arrival,
     stock: store.stock,
     limit,
