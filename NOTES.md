@@ -28,6 +28,8 @@ None.
     of any answer.
 13. An allocation refuses a store whose display minimum is above its shelf limit, whatever its stock,
     unless that limit is 0. The three calls for one store ignore the minimum.
+14. A delivery or arrival probability that's below 0 by no more than a billionth counts as exactly 0, in
+    every call and before any check. A histogram's weight gets no such allowance.
 
 ## Other rules
 - The days' sales, the arrival and the next delivery are all independent. Demand that finds an empty

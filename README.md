@@ -53,6 +53,8 @@ fn main() -> Result<(), Box<dyn std::error::Error>> {
   checked and scaled as `delivery` is, and an empty list means that they're there now. Until they
   come, the store sells from its own stock. `demand_before_delivery` and `expected_lost_sales` send
   nothing, so they only check it.
+- In both lists, a probability that's below 0 by no more than a billionth, as `1.0 - 0.8 - 0.2` is,
+  counts as exactly 0. Anything lower is refused, and so is any negative weight in a histogram.
 - `display_minimum` is the least that a store should have on show, or 0 for none. Only `allocate`
   uses it, and refuses one that's above `shelf_limit`, whatever the stock. The exception is a limit of
   0, which just keeps the store out.
@@ -143,6 +145,8 @@ of those two cases is owed and the other isn't:
   the sales lost before the arrival is only tested.
 - With an empty arrival list, the early loss is 0, and the savings and outlook come from the demand
   before the delivery alone.
+- A delivery or arrival probability that's up to a billionth below 0 goes into the formulas and the
+  checks as 0.
 - A display minimum changes no refusal or answer of the three calls for one store.
 
 **Refusals:**

@@ -10,7 +10,8 @@ pub data Store {
   // weights may be counts of days or probabilities. The days repeat, so give one histogram if all
   // days are alike, or seven for a week.
   daily_sales: List<List<F64>>,
-  // Item n is the probability that the next delivery comes after exactly n days of sales.
+  // Item n is the probability that the next delivery comes after exactly n days of sales. Here and
+  // in `arrival`, one that's below 0 by no more than a billionth counts as 0.
   delivery: List<F64>,
   // The most that the shelf holds, including the current stock.
   shelf_limit: u32,
@@ -33,11 +34,11 @@ pub type Problem =
   | bad_weight(day: Size, units: Size)
   // A histogram's weights add up to zero, or to more than a float can hold.
   | bad_histogram_total(day: Size)
-  // A delivery probability is negative, infinite or NaN.
+  // A delivery probability is more than a billionth below 0, or is infinite or NaN.
   | bad_delivery_probability(days: Size)
   // The delivery probabilities add up to this, which is further from 1 than rounding can explain.
   | bad_delivery_total(total: F64)
-  // An arrival probability is negative, infinite or NaN.
+  // An arrival probability is more than a billionth below 0, or is infinite or NaN.
   | bad_arrival_probability(days: Size)
   // The arrival probabilities add up to this, which is further from 1 than rounding can explain.
   | bad_arrival_total(total: F64)
@@ -115,12 +116,10 @@ pub spec fn is_first_problem(store: Store, problem: Problem) -> Bool {
     :no_histograms => days.size == 0
     :bad_weight(day, units) => is_first_bad_day(days, day) and is_first_bad_weight(days[day], units)
     :bad_histogram_total(day) => is_first_bad_day(days, day) and are_weights(days[day])
-    :bad_delivery_probability(wait) =>
-      are_histograms(days) and is_first_bad_weight(delivery, wait)
+    :bad_delivery_probability(wait) => are_histograms(days) and is_first_bad_weight(delivery, wait)
     :bad_delivery_total(sum) => are_histograms(days) and is_bad_total(delivery, sum)
-    :bad_arrival_probability(wait) => are_histograms(days)
-      and are_waits(delivery)
-      and is_first_bad_weight(arrival, wait)
+    :bad_arrival_probability(wait) =>
+      are_histograms(days) and are_waits(delivery) and is_first_bad_weight(arrival, wait)
     :bad_arrival_total(sum) => are_histograms(days)
       and are_waits(delivery)
       and arrival.size > 0
@@ -146,9 +145,15 @@ spec fn is_first_bad_weight(weights: [F64], at: Size) -> Bool {
   at < weights.size and not is_weight(weights[at]) and are_weights(weights[..at])
 }
 
-fn Store.validate(self) fails Problem {
+// A store's delivery and arrival probabilities, once they're checked. None is negative.
+data Waits { delivery: List<F64>, arrival: List<F64> }
+
+fn Store.validate(self) -> Waits fails Problem {
   claim succeeds == is_usable(self)
   claim if fails problem { is_first_problem(self, problem) }
+  claim if succeeds {
+    identical(result.delivery, counted(@delivery)) and identical(result.arrival, counted(@arrival))
+  }
 
   if @daily_sales.is_empty() { fail :no_histograms }
 
@@ -157,14 +162,25 @@ fn Store.validate(self) fails Problem {
     if not 0.0 < weights.sum() < F64.infinity() { fail :bad_histogram_total(day) }
   }
 
-  if find_bad_weight(@delivery) is some(days) { fail :bad_delivery_probability(days) }
+  delivery = without_remainders(@delivery)
+  if find_bad_weight(delivery) is some(days) { fail :bad_delivery_probability(days) }
 
   // Scaling up a list that was cut short would hide the latest deliveries, which lose the most.
-  if find_bad_total(@delivery) is some(sum) { fail :bad_delivery_total(sum) }
+  if find_bad_total(delivery) is some(sum) { fail :bad_delivery_total(sum) }
 
-  if @arrival.is_empty() { return }
-  if find_bad_weight(@arrival) is some(days) { fail :bad_arrival_probability(days) }
-  if find_bad_total(@arrival) is some(sum) { fail :bad_arrival_total(sum) }
+  if @arrival.is_empty() { return Waits { delivery, arrival: [] } }
+
+  arrival = without_remainders(@arrival)
+  if find_bad_weight(arrival) is some(days) { fail :bad_arrival_probability(days) }
+  if find_bad_total(arrival) is some(sum) { fail :bad_arrival_total(sum) }
+  Waits { delivery, arrival }
+}
+
+// A probability that's worked out as what's left, such as 1.0 - 0.8 - 0.2, can round to below 0.
+fn without_remainders(waits: [F64]) -> List<F64> {
+  claim identical(result, counted(waits))
+
+  waits.map(chance => if -1e-9 <= chance < 0.0 { 0.0 } else { chance })
 }
 
 fn find_bad_total(waits: [F64]) -> F64? {
@@ -211,9 +227,9 @@ pub fn Store.demand(self, limit: Size) -> Distribution fails Problem {
     result.limit == limit and identical(result.demand(), demand_of(self, limit))
   }
 
-  @validate()
+  waits = @validate()
   days = @daily_sales.map(weights => Day.of_weights(weights))
-  Distribution.before_delivery(days, Distribution.of_weights(@delivery).probabilities, limit)
+  Distribution.before_delivery(days, Distribution.of_weights(waits.delivery).probabilities, limit)
 }
 
 // What `Store.split` has to work out.
@@ -253,10 +269,10 @@ pub fn Store.split(self, limit: Size) -> Split fails Problem {
     result.servable.limit == limit and identical(result.parts(), parts_of(self, limit))
   }
 
-  @validate()
+  waits = @validate()
   days = @daily_sales.map(weights => Day.of_weights(weights))
-  delivery = Distribution.of_weights(@delivery).probabilities
-  arrival = Distribution.of_weights(@arrival)
+  delivery = Distribution.of_weights(waits.delivery).probabilities
+  arrival = Distribution.of_weights(waits.arrival)
   if arrival.probabilities.size > 1 { return Split.of(days, delivery, arrival, @stock, limit) }
 
   // The list is empty, or says that the cases come before any sale.

@@ -14,7 +14,12 @@ fn refusal(store: Store) -> Problem? {
 test "a bad weight is refused, with its place" {
   bad = each(-1.0, -1e-300, nan, F64.infinity(), -F64.infinity())
   expect store_with([[1.0], [5.0, 2.0, bad]], [1.0]).demand(4) fails :bad_weight(1, 2)
+}
+
+test "so is a bad probability, but not one that's only just below 0" {
+  bad = each(-1.0, -2e-9, nan, F64.infinity(), -F64.infinity())
   expect store_with([[1.0]], [1.0, bad]).demand(4) fails :bad_delivery_probability(1)
+  expect refusal(store_with([[1.0]], [1.0, -1e-300])) is none
 }
 
 test "of several problems, the first is reported" {
