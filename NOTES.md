@@ -12,7 +12,8 @@ None.
    savings are, and among the stores that are owed a case too.
 4. No case is left over while some store has room for it.
 5. Probability beyond a buffer's end is reported, and still counts toward lost sales.
-6. Bad input is refused, and the job's arrays are then left as they were.
+6. Bad input is refused. A call that returns an error, for that or any other reason, leaves the job's
+   array as it was. The one exception is `AnswerLost`, which comes after the whole answer is in it.
 7. Stores where a case saves the same share the supply evenly, as far as their shelves allow. They may
    end up uneven by what they were owed. The limit is a rare saving that's within a float's error of an
    edge of the rounding, as README.md says under "Ties". Everyday round numbers must stay clear of those

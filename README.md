@@ -68,6 +68,10 @@ fn main() -> Result<(), Box<dyn std::error::Error>> {
   length, and the expected demand above that length. From `lost_sales_if_sent` it's the same for need.
   A short array costs no accuracy.
 - Bad input is an `Err` that names the field, and from `allocate` the store.
+- Any `Err` leaves your array as it was, even `TooLarge` at a memory limit. The one exception is
+  `AnswerLost`. That means that the call finished but the crate couldn't hand back its result, so the
+  whole answer is in the array. Don't build with `--cancelable`, which lets a time limit stop a call
+  while it writes.
 
 **Display minimums.** A store is *owed* the fewest whole cases that bring today's stock up to its
 minimum, whatever its sales and its arrival. The shelf limit still holds, so if those don't all fit,
@@ -194,6 +198,8 @@ of those two cases is owed and the other isn't:
   arrival days after the last possible delivery. The times above were measured by hand.
 - **That delivery probabilities at the very limit are accepted,** however their sum rounds. That's
   tried with up to 3,000 days, and rounding to six decimals with up to 2,000.
+- **That a call that runs out of memory leaves your array as it was.** Each of the four is stopped at
+  every limit that's too small for it, 8 bytes apart. None of those has ended in `AnswerLost`.
 - **The calls from Rust.** test/hosts.sh runs the caller and its tests. Those compare the 20,000
   stores, and histograms of 1,000 bins, with a plain convolution that's written in Rust. With
   arrivals, they follow each of the 20,000 shelves a day at a time. With minimums, they try one supply

@@ -364,8 +364,13 @@ export fn allocate(stores: [Store], supply: u32, case_size: CaseSize, edit cases
     shelves.push(Shelf.of(store, case_size) catch problem { fail BadStore { store: n, problem } })
   }
 
-  leftover = auction.divide(shelves.map(shelf => shelf.offer()), supply, edit cases)
-  Plan { leftover, outlooks: List.filled_by(shelves.size, n => shelves[n].outlook(cases[n])) }
+  var given = List.filled(stores.size, u32(0))
+  leftover = auction.divide(shelves.map(shelf => shelf.offer()), supply, edit given)
+  outlooks = List.filled_by(shelves.size, n => shelves[n].outlook(given[n]))
+
+  // This is the job's own array, so it's written after all that could panic or run out of memory.
+  cases.copy_from(given)
+  Plan { leftover, outlooks }
 }
 
 // Whether one more case would be owed at both stores, or at neither, if each has room for it.
