@@ -93,6 +93,8 @@ pub spec fn is_sure_to_sell(store: Store, given: Int, case_size: CaseSize) -> Bo
 
 // That case's saving as it's compared with others.
 pub spec fn bid_at(store: Store, given: Int, case_size: CaseSize) -> F64 {
+  claim if is_sure_to_sell(store, given, case_size) { result == F64(case_size) }
+
   rounded(saving_at(store, given, case_size), case_size)
 }
 
