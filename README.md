@@ -46,9 +46,11 @@ fn main() -> Result<(), Box<dyn std::error::Error>> {
 - `daily_sales` has a histogram for each day, starting today, and they repeat. Give one if all days
   are alike, or seven for a week. The weights may be counts of days or probabilities. Each histogram
   is scaled to add up to 1, so don't cut off its largest sales.
-- `delivery[n]` is the probability that the next delivery comes after exactly n days of sales. Six
-  decimals are enough: the total may be off 1 by a millionth for each day that's above 0, up to a
-  thousandth in all, and is then scaled to 1.
+- `delivery[n]` is the probability that the next delivery comes after exactly n days of sales. The
+  total may be off 1 by a millionth for each day that's above 0, up to a thousandth in all, and is then
+  scaled to 1. Six decimals are enough for up to 2,000 possible days, as long as none of those rounds to
+  0. A day that does earns no allowance: 0.99999 on one day, with the rest spread over 30 more, is
+  refused once it's written with six decimals. Give such a list more digits.
 - `arrival[n]` is the probability that the cases reach the shelf after exactly n days of sales. It's
   checked and scaled as `delivery` is, and an empty list means that they're there now. Until they
   come, the store sells from its own stock. `demand_before_delivery` and `expected_lost_sales` send

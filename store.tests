@@ -77,6 +77,13 @@ test "any delivery probabilities are accepted once they're rounded to six decima
   expect refusal(store_with([[1.0]], weights.map(weight => (weight / whole).round_to(6)))) is none
 }
 
+test "six decimals aren't enough if days that are possible round to 0" {
+  delivery = [0.0, 0.0, 0.0, 0.99999] + List.filled(30, 0.00001 / 30.0)
+  expect refusal(store_with([[1.0]], delivery)) is none
+  expect refusal(store_with([[1.0]], delivery.map(chance => chance.round_to(6))))
+    == :bad_delivery_total(0.99999)
+}
+
 test "delivery probabilities are judged by their exact total" (seed: u64) {
   var rng = random.new(seed)
   days = each(1 + rng.below(5), 1 + rng.below(400), 999 + rng.below(3), 1000 + rng.below(2000))
