@@ -48,8 +48,8 @@ fn main() -> Result<(), Box<dyn std::error::Error>> {
   is scaled to add up to 1, so don't cut off its largest sales.
 - `delivery[n]` is the probability that the next delivery comes after exactly n days of sales. The
   total may be off 1 by a millionth for each day that's above 0, up to a thousandth in all, and is then
-  scaled to 1. Six decimals are enough for up to 2,000 possible days, as long as none of those rounds to
-  0. A day that does earns no allowance: 0.99999 on one day, with the rest spread over 30 more, is
+  scaled to 1. Six decimals are enough for up to 2,000 possible days, as long as none of those rounds
+  to 0. A day that does earns no allowance: 0.99999 on one day, with the rest spread over 30 more, is
   refused once it's written with six decimals. Give such a list more digits.
 - `arrival[n]` is the probability that the cases reach the shelf after exactly n days of sales. It's
   checked and scaled as `delivery` is, and an empty list means that they're there now. Until they
@@ -91,13 +91,13 @@ and a tiny saving still beats none. The lost sales that you get back keep all th
 **The limit of that rule.** A saving is a sum of floats, which is usually off by a few parts in 1e15 or
 less. So equal savings can still round apart if they're that close to one of the rule's edges, and one
 store may then fill its shelf before another gets a case. That's roughly one arbitrary saving in a
-million, and more with very long waits or very large cases. The two odd numbers put the edges where
-these round savings don't fall:
-- A store that sells out on its first day that isn't idle, with a history of up to 100 days or of 182,
-  364 or 365, a wait of exactly 1 to 28 days, and a case of 1, 3, 5, 9, 15 or 25 units, doubled any
-  number of times.
-- A case that either sells whole or not at all, with a chance of six decimals.
-- A fraction of up to 1,000 parts, or a number of up to 40 bits.
+million, and more with very long waits or very large cases. The rule's two numbers were picked to keep
+its edges clear of these round savings:
+- Those of a store that sells out on its first day that isn't idle, with a history of up to 100 days or
+  of 182, 364 or 365, a wait of exactly 1 to 28 days, and a case of 1, 3, 5, 9, 15 or 25 units, or a
+  power of two times that.
+- Those of a case that either sells whole or not at all, with a chance of six decimals.
+- Fractions of up to 1,000 parts, and numbers of up to 40 bits.
 
 20,000 stores, with a week of 25-bin histograms and waits of up to 28 days, take about 0.3 s on one
 core. A store's work grows with its days × bins × shelf limit, and each case placed is one step of a
