@@ -1,34 +1,11 @@
 import random
 import ./model
+import ./tests/expectations { expect_buffers_agree }
+import ./tests/stores { Sample, Small, exactly, store_of }
 
 // Sells 4 units on one day in four, and has one or two days to wait.
 fn lumpy(stock: u32 = 0, shelf_limit: u32 = 12) -> Store {
   Store { daily_sales: [[3.0, 0.0, 0.0, 0.0, 1.0]], delivery: [0.0, 0.5, 0.5], shelf_limit, stock }
-}
-
-test "a long buffer gets the whole distribution, and then zeros" {
-  var buffer = List.filled(11, 7.0)
-  expect demand_before_delivery(lumpy(), edit buffer) == Tail {}
-  expect buffer == [0.65625, 0.0, 0.0, 0.0, 0.3125, 0.0, 0.0, 0.0, 0.03125, 0.0, 0.0]
-}
-
-test "a short buffer has the rest reported" {
-  var buffer = List.filled(5, 7.0)
-  tail = demand_before_delivery(lumpy(), edit buffer)
-  expect buffer == [0.65625, 0.0, 0.0, 0.0, 0.3125]
-  expect tail == Tail { probability: 0.03125, lost_sales: 0.09375 }
-}
-
-test "an empty buffer has all of it reported, with the mean" {
-  var buffer = List<F64>()
-  expect demand_before_delivery(lumpy(), edit buffer) == Tail { probability: 1.0, lost_sales: 1.5 }
-}
-
-test "lost sales count the demand beyond the buffer's end" {
-  var buffer = List.filled(3, 7.0)
-  tail = expected_lost_sales(lumpy(), edit buffer)
-  expect buffer == [1.5, 1.15625, 0.8125]
-  expect tail == Tail { probability: 0.34375, lost_sales: 0.46875 }
 }
 
 test "a store that's refused leaves the buffer alone" {
@@ -38,85 +15,6 @@ test "a store that's refused leaves the buffer alone" {
   expect expected_lost_sales(bad, edit buffer) fails :no_histograms
   expect buffer == [7.0, 7.0]
 }
-
-type Small = u32 where it <= 12
-
-data Sample {
-  histograms: model.Histograms,
-  delivery: model.Weights,
-  shelf_limit: Small,
-  stock: Small,
-}
-
-fn Sample.store(self) -> Store {
-  Store {
-    daily_sales: @histograms.map(weights => model.floats(weights)),
-    delivery: model.shares(@delivery),
-    shelf_limit: @shelf_limit,
-    stock: @stock,
-  }
-}
-
-fn expect_buffers_agree(store: Store, all: [model.Outcome], size: Size) {
-  var probabilities = List.filled(size, 7.0), lost_sales = List.filled(size, 7.0)
-  tail = demand_before_delivery(store, edit probabilities)
-  expect expected_lost_sales(store, edit lost_sales) == tail
-  expect model.is_close(tail.probability, model.chance(all, units => units >= size))
-  expect model.is_close(tail.lost_sales, model.lost_sales(all, size))
-  for level in 0..size {
-    expect model.is_close(probabilities[level], model.chance(all, units => units == level))
-    expect model.is_close(lost_sales[level], model.lost_sales(all, level))
-  }
-}
-
-test "buffers of any size agree with the model" (sample: Sample, size: Small) {
-  expect_buffers_agree(sample.store(), model.outcomes(sample.histograms, sample.delivery), size)
-}
-
-fn store_of(forecast: model.Forecast, stock: u32 = 0, shelf_limit: u32 = 0) -> Store {
-  Store { daily_sales: forecast.histograms, delivery: forecast.delivery, shelf_limit, stock }
-}
-
-test "a week of histograms and a wait of weeks agree with the model" (seed: u64) {
-  var rng = random.new(seed)
-  forecast = model.any_forecast(edit rng)
-  all = model.day_by_day(forecast.histograms, forecast.delivery)
-  expect_buffers_agree(store_of(forecast), all, rng.below(all.size + 10))
-}
-
-// Each day's work, and the memory that a store keeps, go by the size of this list.
-test "no room is spent on a demand larger than any that's possible" (seed: u64) {
-  var rng = random.new(seed)
-  forecast = model.any_forecast(edit rng)
-  all = model.day_by_day(forecast.histograms, forecast.delivery)
-  largest = all.find_last_where(outcome => outcome.probability > 0.0) else panic("no outcome")
-
-  padded = model.Forecast {
-    histograms: forecast.histograms.map(day => day + List.filled(rng.below(10), 0.0)),
-    delivery: forecast.delivery + List.filled(rng.below(10), 0.0),
-  }
-
-  limit = rng.below(2 * all.size)
-  demand = store_of(padded).demand(limit)
-  expect demand.probabilities.size == min(limit, largest + 1)
-  expect demand == store_of(forecast).demand(limit)
-}
-
-test "each day of a long wait has its own histogram" {
-  // The first day always sells 1 unit, the second 2, and so on.
-  days = each(7, 30, 365)
-  wait = each(6, 7, 8, 29, 364, 1000)
-  daily_sales = List.filled_by(days, day => certain(day + 1))
-  (rounds, rest) = (wait / days, wait % days)
-  sold = rounds * days * (days + 1) / 2 + rest * (rest + 1) / 2
-
-  var buffer = List.filled(20, 7.0)
-  tail = expected_lost_sales(Store { ..lumpy(), daily_sales, delivery: certain(wait) }, edit buffer)
-  expect buffer == List.filled_by(20, stock => F64(sold - stock))
-  expect tail == Tail { probability: 1.0, lost_sales: F64(sold - 20) }
-}
-
-fn certain(value: Size) -> List<F64> { List.filled(value, 0.0) + [1.0] }
 
 fn allocated(stores: [Store], supply: u32, case_size: CaseSize) -> (List<u32>, u32) {
   var cases = List.filled(stores.size, u32(99))
@@ -240,7 +138,7 @@ test "no case of hundreds would save more elsewhere, by the model's savings" (se
 
 test "the smallest saving comes before none at all" {
   closed = Store { ..lumpy(), daily_sales: [[1.0]] }
-  rare = Store { ..lumpy(), daily_sales: [[1.0, 0.0, tiny_chance()]], delivery: certain(1) }
+  rare = Store { ..lumpy(), daily_sales: [[1.0, 0.0, tiny_chance()]], delivery: exactly(1) }
   expect allocated([closed, rare], 2, 1) == ([0, 2], 0)
 }
 
@@ -285,15 +183,15 @@ fn expect_kept(store: Store, tiny: F64) {
 
 test "a tiny chance of a sale is kept, on whichever day it falls" {
   tiny = tiny_chance()
-  var daily_sales = List.filled(7, certain(0))
+  var daily_sales = List.filled(7, exactly(0))
   daily_sales[each(0, 3, 6)] = [1.0, 0.0, 0.0, tiny]
-  expect_kept(Store { ..lumpy(), daily_sales, delivery: certain(7) }, tiny)
+  expect_kept(Store { ..lumpy(), daily_sales, delivery: exactly(7) }, tiny)
 }
 
 test "a tiny chance of a late delivery is kept" {
   tiny = tiny_chance()
-  daily_sales = List.filled(4, certain(0)) + [certain(3), certain(0)]
-  delivery = certain(2) + List.filled(each(2, 3), 0.0) + [tiny]
+  daily_sales = List.filled(4, exactly(0)) + [exactly(3), exactly(0)]
+  delivery = exactly(2) + List.filled(each(2, 3), 0.0) + [tiny]
   expect_kept(Store { ..lumpy(), daily_sales, delivery }, tiny)
 }
 
@@ -383,7 +281,7 @@ test "stores that are sure to sell take turns, whatever their forecasts" (seed: 
 }
 
 fn one_day_of(sales: List<F64>, shelf_limit: u32 = 5) -> Store {
-  Store { daily_sales: [sales], delivery: certain(1), shelf_limit, stock: 0 }
+  Store { daily_sales: [sales], delivery: exactly(1), shelf_limit, stock: 0 }
 }
 
 test "savings that differ within nine digits aren't a tie" {
@@ -416,7 +314,7 @@ test "savings that differ only in their last digits tie, though neither is sure"
 // Sold nothing on `idle` days. On the others it sold 40 units, 41 and so on, as `busy` counts them.
 fn sells_out(idle: F64, busy: List<F64>, wait: Size) -> Store {
   history = [idle] + List.filled(39, 0.0) + busy
-  Store { daily_sales: [history], delivery: certain(wait), shelf_limit: 40, stock: 0 }
+  Store { daily_sales: [history], delivery: exactly(wait), shelf_limit: 40, stock: 0 }
 }
 
 test "savings that are exactly a billionth short of the whole case tie" {
@@ -440,18 +338,18 @@ fn soon(sales: List<F64>) -> Store {
 
 test "a certain shortage has a probability of at most 1" {
   var cases = List.filled(1, u32(99))
-  expect_certain(allocate([soon(certain(1))], 0, 1, edit cases).outlooks[0].shortage_probability)
+  expect_certain(allocate([soon(exactly(1))], 0, 1, edit cases).outlooks[0].shortage_probability)
 }
 
 test "a tail that's certain has a probability of at most 1" {
   var buffer = List.filled(each(0, 1), 7.0)
-  expect_certain(demand_before_delivery(soon(certain(1)), edit buffer).probability)
-  expect_certain(expected_lost_sales(soon(certain(1)), edit buffer).probability)
+  expect_certain(demand_before_delivery(soon(exactly(1)), edit buffer).probability)
+  expect_certain(expected_lost_sales(soon(exactly(1)), edit buffer).probability)
 }
 
 test "a demand that's certain has a probability of at most 1" {
   var buffer = List.filled(1, 7.0)
-  _ = demand_before_delivery(soon(certain(0)), edit buffer)
+  _ = demand_before_delivery(soon(exactly(0)), edit buffer)
   expect_certain(buffer[0])
 }
 
@@ -511,11 +409,11 @@ fn if_sent(store: Store, size: Size) -> (List<F64>, Shortfall) {
 // Sells one unit a day. Its cases arrive after `road` days, and its delivery after `wait`.
 fn one_a_day(road: Size, wait: Size, stock: u32 = 0) -> Store {
   Store {
-    daily_sales: [certain(1)],
-    delivery: certain(wait),
+    daily_sales: [exactly(1)],
+    delivery: exactly(wait),
     shelf_limit: 12,
     stock,
-    arrival: certain(road),
+    arrival: exactly(road),
   }
 }
 
@@ -641,7 +539,7 @@ test "a store is still eligible if its cases can't come in time" {
 }
 
 test "the histograms run on through the arrival, and room goes by today's stock" {
-  low = Store { ..one_a_day(1, 4, stock: 2), daily_sales: [certain(5), certain(0), certain(1)] }
+  low = Store { ..one_a_day(1, 4, stock: 2), daily_sales: [exactly(5), exactly(0), exactly(1)] }
   expect allocated([low], 3, 4) == ([2], 1)
   expect outlooks([low], 3) == [outlook(9.0, 3.0, 3.0, 1.0)]
 
@@ -653,7 +551,7 @@ test "the histograms run on through the arrival, and room goes by today's stock"
 test "cases that are sure to sell take turns, whenever they arrive" {
   arrivals: List<List<F64>> = [[0.0, 0.0, 0.1, 0.2, 0.7], [0.0, 0.3, 0.7], []]
   var stores = arrivals.map(arrival => {
-    Store { daily_sales: [certain(10)], delivery: certain(7), shelf_limit: 24, stock: 0, arrival }
+    Store { daily_sales: [exactly(10)], delivery: exactly(7), shelf_limit: 24, stock: 0, arrival }
   })
 
   expect allocated(stores, 4, 4) == ([2, 1, 1], 0)
@@ -668,13 +566,13 @@ test "cases that are sure to sell take turns, whenever they arrive" {
 
 test "an arrival before any sale is the same as none" {
   second = Store { ..lumpy(stock: 2), arrival: each([], [1.0], [1.0, 0.0, 0.0]) }
-  stores = [Store { ..second, daily_sales: [certain(1)] }, second]
+  stores = [Store { ..second, daily_sales: [exactly(1)] }, second]
   expect allocated(stores, 1, 4) == ([0, 1], 0)
   expect outlooks(stores, 1)[1] == outlook(0.8125, 0.0625, 0.0, 0.03125)
 }
 
 test "the smallest chance of arriving in time beats none, however large the early loss" {
-  in_time = Store { ..one_a_day(0, 1000), arrival: [0.0, tiny_chance()] + certain(1000) }
+  in_time = Store { ..one_a_day(0, 1000), arrival: [0.0, tiny_chance()] + exactly(1000) }
   expect allocated([one_a_day(1000, 1000), in_time], 2, 4) == ([0, 2], 0)
 }
 
@@ -778,8 +676,8 @@ test "arrivals of wildly different chances keep the rules" (
 // Sells the same every day, and has four days to wait.
 fn seller(units: Size, display_minimum: u32 = 0, shelf_limit: u32 = 12) -> Store {
   Store {
-    daily_sales: [certain(units)],
-    delivery: certain(4),
+    daily_sales: [exactly(units)],
+    delivery: exactly(4),
     shelf_limit,
     stock: 0,
     display_minimum,
@@ -820,13 +718,13 @@ test "owed cases count as already given in a tie" {
 }
 
 test "a case is owed even if it can't come in time" {
-  stores = [seller(1), Store { ..seller(1, 4), arrival: certain(9) }]
+  stores = [seller(1), Store { ..seller(1, 4), arrival: exactly(9) }]
   expect allocated(stores, 1, 4) == ([0, 1], 0)
   expect outlooks(stores, 1) == [outlook(4.0, 4.0, 0.0, 1.0), outlook(4.0, 4.0, 4.0, 1.0)]
 }
 
 test "the calls for one store ignore its minimum" {
-  late = Store { ..seller(1), arrival: certain(9) }
+  late = Store { ..seller(1), arrival: exactly(9) }
   plain = each(late, seller(0, 0, 40), lumpy(), lumpy_on_the_road())
   store = Store { ..plain, display_minimum: each(4, 41, 99, u32.max_value()) }
   var first = List.filled(6, 7.0), second = List.filled(6, 7.0)
@@ -838,7 +736,7 @@ test "the calls for one store ignore its minimum" {
 }
 
 test "a minimum that the stock already meets changes nothing" {
-  steady = Store { ..lumpy(stock: 2), daily_sales: [certain(1)] }
+  steady = Store { ..lumpy(stock: 2), daily_sales: [exactly(1)] }
   expect allocated([Store { ..steady, display_minimum: 2 }, lumpy(stock: 2)], 1, 4) == ([0, 1], 0)
 
   stores = [Store { ..steady, display_minimum: 3 }, lumpy(stock: 2)]
@@ -866,7 +764,7 @@ test "a store with no room gets nothing, whatever its minimum" {
 test "a minimum above the shelf limit is refused, before any later store" {
   var cases: List<u32> = [7, 7]
   minimum = each(41, u32.max_value())
-  second = Store { ..seller(10, 0, 40), daily_sales: [each(certain(10), [0.0])] }
+  second = Store { ..seller(10, 0, 40), daily_sales: [each(exactly(10), [0.0])] }
   stores = [seller(0, minimum, 40), second]
   expect refusal(stores, edit cases, supply: 10)
     == BadStore { store: 0, problem: :bad_display_minimum(minimum, 40) }
