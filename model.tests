@@ -125,6 +125,12 @@ pub fn Prospects.shortage_if_sent(self, sent: Int) -> F64 {
   chance(@early, units => units > 0) + chance(@need_with_no_loss, units => units > sent)
 }
 
+// Cases that are on the shelf now count as stock, so nothing is lost early.
+pub fn with_no_wait(demand: [Outcome], stock: Int) -> Prospects {
+  need = demand.map(outcome => Outcome { ..outcome, units: max(0, outcome.units - stock) })
+  Prospects { early: [], need, need_with_no_loss: need }
+}
+
 // Takes each day of arrival by itself, and pairs each demand before it with each demand after it.
 pub fn with_arrival(
   histograms: [List<F64>],

@@ -1,7 +1,8 @@
 import random
 import ./model
-import ./tests/expectations { expect_buffers_agree }
-import ./tests/stores { Sample, Small, exactly, store_of }
+import ./tests/calls { allocated }
+import ./tests/expectations { expect_best_use, expect_buffers_agree, prospects_of }
+import ./tests/stores { Sample, Small, SmallCase, exactly, store_of }
 
 // Sells 4 units on one day in four, and has one or two days to wait.
 fn lumpy(stock: u32 = 0, shelf_limit: u32 = 12) -> Store {
@@ -14,37 +15,6 @@ test "a store that's refused leaves the buffer alone" {
   expect demand_before_delivery(bad, edit buffer) fails :no_histograms
   expect expected_lost_sales(bad, edit buffer) fails :no_histograms
   expect buffer == [7.0, 7.0]
-}
-
-fn allocated(stores: [Store], supply: u32, case_size: CaseSize) -> (List<u32>, u32) {
-  var cases = List.filled(stores.size, u32(99))
-  plan = allocate(stores, supply, case_size, edit cases)
-  (cases, plan.leftover)
-}
-
-test "of two stores with the same average, the one that would sell the case gets it" {
-  steady = Store { ..lumpy(), daily_sales: [[0.0, 1.0]] }
-  expect allocated([lumpy(), steady], 1, 2) == ([0, 1], 0)
-
-  // With 2 in stock, the steady store can't run out.
-  expect allocated([Store { ..steady, stock: 2 }, lumpy(stock: 2)], 1, 2) == ([0, 1], 0)
-}
-
-test "a store whose delivery may be late comes first" {
-  late = Store { ..lumpy(), delivery: [0.0, 0.5, 0.25, 0.25] }
-  expect allocated([lumpy(), late], 1, 4) == ([0, 1], 0)
-}
-
-test "what doesn't fit is left over" {
-  stores = [lumpy(stock: 1), lumpy(stock: 20), lumpy(shelf_limit: 3)]
-  expect allocated(stores, u32.max_value(), 4) == ([2, 0, 0], u32.max_value() - 2)
-  expect allocated([], 3, 4) == ([], 3)
-}
-
-test "cases that save nothing go last, and are spread evenly" {
-  closed = Store { ..lumpy(), daily_sales: [[1.0]] }
-  expect allocated([closed, closed, lumpy()], 2, 4) == ([0, 0, 2], 0)
-  expect allocated([closed, closed, lumpy()], 5, 4) == ([2, 1, 2], 0)
 }
 
 test "a bad store is named, even if it has no room, and nothing is allocated" {
@@ -66,74 +36,6 @@ test "of several bad stores, the first is named, with its own problem" {
   stores[4].daily_sales = []
   expect refusal(stores, edit cases) == BadStore { store: first, problem: :bad_delivery_total(0.5) }
   expect cases == [7, 7, 7, 7, 7, 7]
-}
-
-type Samples = List<Sample> where it.size <= 4
-type SmallCase = u32 where 1 <= it <= 4
-
-// Tries every way to place up to `supply` cases, and returns the least that's lost.
-fn least_loss(samples: [Sample], supply: Int, case_size: Int) -> F64 {
-  sample = samples.first() else return 0.0
-  all = model.outcomes(sample.histograms, sample.delivery)
-  var least = F64.infinity()
-  for cases in 0..=supply {
-    stock = sample.stock + cases * case_size
-    if cases > 0 and stock > sample.shelf_limit { break }
-    loss = model.lost_sales(all, stock) + least_loss(samples[1..], supply - cases, case_size)
-    if loss < least { least = loss }
-  }
-
-  least
-}
-
-fn expect_outlook(outlook: Outlook, all: [model.Outcome], before: Int, after: Int) {
-  expect outlook.early_loss == 0.0
-  expect model.is_close(outlook.lost_sales_before, model.lost_sales(all, before))
-  expect model.is_close(outlook.lost_sales_after, model.lost_sales(all, after))
-  expect model.is_close(outlook.shortage_probability, model.chance(all, units => units > after))
-}
-
-test "no other allocation loses fewer sales, and the outlooks are the model's" (
-  samples: Samples,
-  supply: Small,
-  case_size: SmallCase,
-) {
-  var cases = List.filled(samples.size, u32(99)), loss = 0.0
-  plan = allocate(samples.map(sample => sample.store()), supply, case_size, edit cases)
-  for n, sample in samples {
-    all = model.outcomes(sample.histograms, sample.delivery)
-    stock = Int(sample.stock + cases[n] * case_size)
-    expect_outlook(plan.outlooks[n], all, sample.stock, stock)
-    loss += model.lost_sales(all, stock)
-  }
-
-  expect model.is_close(loss, least_loss(samples, supply, case_size))
-}
-
-test "no case of hundreds would save more elsewhere, by the model's savings" (seed: u64) {
-  var rng = random.new(seed)
-  forecasts = List.filled_by(2 + rng.below(4), _ => model.any_forecast(edit rng))
-  stores = forecasts.map(forecast => store_of(forecast, u32(rng.below(20)), u32(rng.below(400))))
-  case_size = CaseSize(1 + rng.below(6))
-  var cases = List.filled(stores.size, u32(99))
-  plan = allocate(stores, u32(rng.below(600) / case_size), case_size, edit cases)
-
-  var worst_given = F64.infinity(), best_refused = 0.0
-  for n, store in stores {
-    all = model.day_by_day(store.daily_sales, store.delivery)
-    stock = Int(store.stock + cases[n] * case_size)
-    expect_outlook(plan.outlooks[n], all, store.stock, stock)
-    if cases[n] > 0 {
-      worst_given = min(worst_given, model.saving(all, stock - case_size, case_size))
-    }
-
-    if stock + case_size <= store.shelf_limit {
-      best_refused = max(best_refused, model.saving(all, stock, case_size))
-    }
-  }
-
-  // Savings that tie are less than two billionths apart.
-  expect worst_given >= best_refused * (1.0 - 2e-9)
 }
 
 test "the smallest saving comes before none at all" {
@@ -444,10 +346,6 @@ test "with no wait, what's sent counts as stock" (sample: Sample, size: Small) {
   expect lost_sales == by_stock[store.stock..] and shortfall == Shortfall { early_loss: 0.0, need }
 }
 
-fn prospects_of(store: Store) -> model.Prospects {
-  model.with_arrival(store.daily_sales, store.delivery, store.arrival, store.stock)
-}
-
 fn expect_sent_agrees(store: Store, size: Size) {
   all = prospects_of(store)
   (lost_sales, shortfall) = if_sent(store, size)
@@ -575,42 +473,6 @@ test "the smallest chance of arriving in time beats none, however large the earl
   in_time = Store { ..one_a_day(0, 1000), arrival: [0.0, tiny_chance()] + exactly(1000) }
   expect allocated([one_a_day(1000, 1000), in_time], 2, 4) == ([0, 2], 0)
 }
-
-// Checks each outlook, that owed cases came first, and that otherwise no case would save more
-// elsewhere, by the model's savings.
-fn expect_best_use(stores: [Store], supply: u32, case_size: CaseSize) {
-  var cases = List.filled(stores.size, u32(99)), owed = Margin {}, rest = Margin {}
-  plan = allocate(stores, supply, case_size, edit cases)
-  for n, store in stores {
-    all = prospects_of(store)
-    sent = Int(cases[n] * case_size)
-    expect model.is_close(plan.outlooks[n].lost_sales_before, all.lost_if_sent(0))
-    expect model.is_close(plan.outlooks[n].lost_sales_after, all.lost_if_sent(sent))
-    expect model.is_close(plan.outlooks[n].early_loss, all.early_loss())
-    expect model.is_close(plan.outlooks[n].shortage_probability, all.shortage_if_sent(sent))
-    for earlier in 0..=sent by case_size {
-      saving = model.saving(all.need, earlier, case_size)
-      edit margin = if store.stock + earlier < store.display_minimum { owed } else { rest }
-      if earlier < sent {
-        margin.given.push(saving)
-      } else if store.stock + sent + case_size <= store.shelf_limit {
-        margin.refused.push(saving)
-      }
-    }
-  }
-
-  expect owed.refused.is_empty() or rest.given.is_empty()
-
-  // Savings that tie are less than two billionths apart.
-  for margin in [owed, rest] {
-    for refused in margin.refused {
-      expect margin.given.all(saving => saving >= refused * (1.0 - 2e-9))
-    }
-  }
-}
-
-// The savings of the cases that were given, and of those that would have come next.
-data Margin { given: List<F64> = [], refused: List<F64> = [] }
 
 test "each case goes where it saves the most, given when it may arrive" (
   samples: [(Sample, model.Weights); 3],

@@ -27,6 +27,7 @@ pub fn store_of(forecast: model.Forecast, stock: u32 = 0, shelf_limit: u32 = 0) 
 }
 
 pub type Small = u32 where it <= 12
+pub type SmallCase = u32 where 1 <= it <= 4
 
 // A generated store, which is small enough for the model that lists every way that its days could
 // go.
