@@ -1,6 +1,6 @@
 import random
 import ./model
-import ./tests/calls { allocated }
+import ./tests/calls { allocated, outlooks }
 import ./tests/expectations { expect_best_use, expect_buffers_agree, prospects_of }
 import ./tests/stores { Sample, Small, SmallCase, exactly, store_of }
 
@@ -116,119 +116,6 @@ test "rare sales and rare delays agree with the model" (
 
   all = model.day_by_day(forecast.histograms, forecast.delivery)
   expect_buffers_agree(store_of(forecast), all, size)
-}
-
-// Each store sells 10 units or more on every day, and has at least two days to wait.
-fn sure_sellers() -> List<Store> {
-  tops: List<List<F64>> = [[1.0, 1.0, 1.0], [1.0, 2.0, 4.0], [3.0, 3.0, 1.0], [5.0, 1.0, 3.0, 2.0]]
-  tops.map(top => Store {
-    daily_sales: [List.filled(10, 0.0) + top],
-    delivery: [0.0, 0.0, 0.1, 0.2, 0.7],
-    shelf_limit: 24,
-    stock: 0,
-  })
-}
-
-test "cases that are sure to sell are spread evenly" {
-  expect allocated(sure_sellers(), 4, 4) == ([1, 1, 1, 1], 0)
-  expect allocated(sure_sellers(), 6, 4) == ([2, 2, 1, 1], 0)
-}
-
-test "sure cases that a shelf has no room for are spread among the other stores" {
-  var stores = sure_sellers()
-  stores[0].shelf_limit = 4
-  expect allocated(stores, 9, 4) == ([1, 3, 3, 2], 0)
-}
-
-test "cases that are all but sure to sell are spread evenly" {
-  tops: List<List<F64>> = [[30.0, 30.0, 30.0], [10.0, 20.0, 40.0], [30.0, 30.0, 10.0]]
-  stores = tops.map(top => Store {
-    daily_sales: [[1.0] + List.filled(9, 0.0) + top],
-    delivery: List.filled(12, 0.0) + [0.1, 0.2, 0.7],
-    shelf_limit: 24,
-    stock: 0,
-  })
-
-  expect allocated(stores, 3, 4) == ([1, 1, 1], 0)
-}
-
-// Any store that sells out its shelf on the first day, except perhaps for a chance that's too small
-// for nine digits to show.
-fn any_sure_seller(edit rng: random.Rng, case_size: CaseSize) -> Store {
-  forecast = model.any_forecast(edit rng)
-  var store = store_of(forecast, u32(rng.below(20)), u32(rng.below(20 + 5 * case_size)))
-  store.delivery.insert(0, 0.0)
-  store.daily_sales[0] = List.filled(store.shelf_limit, 0.0) + forecast.histograms[0]
-  if rng.below(2) == 0 { store.daily_sales[0][0] += F64(0.1).powi(10 + rng.below(10)) }
-  store
-}
-
-test "stores that are sure to sell take turns, whatever their forecasts" (seed: u64) {
-  var rng = random.new(seed)
-  case_size = CaseSize(1 + rng.below(if rng.below(4) == 0 { 300 } else { 12 }))
-  stores = List.filled_by(2 + rng.below(5), _ => any_sure_seller(edit rng, case_size))
-  supply = u32(rng.below(3 * stores.size))
-
-  var dealt = List.filled(stores.size, u32(0)), left = supply
-  for round in 1..=supply {
-    for n, store in stores {
-      if left > 0 and store.stock + round * case_size <= store.shelf_limit {
-        dealt[n] += 1
-        left -= 1
-      }
-    }
-  }
-
-  expect allocated(stores, supply, case_size) == (dealt, left)
-}
-
-fn one_day_of(sales: List<F64>, shelf_limit: u32 = 5) -> Store {
-  Store { daily_sales: [sales], delivery: exactly(1), shelf_limit, stock: 0 }
-}
-
-test "savings that differ within nine digits aren't a tie" {
-  expect allocated([one_day_of([0.5, 0.5]), one_day_of([0.4999999, 0.5000001])], 1, 1)
-    == ([0, 1], 0)
-  expect allocated([one_day_of([1.0, 1e-20]), one_day_of([1.0, 2e-20])], 1, 1) == ([0, 1], 0)
-  expect allocated([one_day_of([1.0]), one_day_of([1.0, 1e-300])], 1, 1) == ([0, 1], 0)
-}
-
-test "a saving of any size loses to one that's a hundred-millionth more" (seed: u64) {
-  var rng = random.new(seed)
-  case_size = each(1, 6, u32.max_value())
-  for exponent in -1075..=-1 {
-    less = rng.float().ldexp(exponent)
-    more = (less * 1.00000001).nextafter(1.0)
-    stores = [less, more].map(chance => one_day_of([1.0 - chance, chance], case_size))
-    expect allocated(stores, 1, case_size) == ([0, 1], 0)
-  }
-
-  stores = [one_day_of([1.01e-8, 1.0]), one_day_of([0.0, 1.0])]
-  expect allocated(stores, 1, 1) == ([0, 1], 0)
-}
-
-test "savings that differ only in their last digits tie, though neither is sure" {
-  chance = each(0.3, 0.5, 1e-20, 1e-300)
-  stores = [chance, chance * (1.0 + 1e-14)].map(each_chance => one_day_of([1.0, each_chance]))
-  expect allocated(stores, 1, 1) == ([1, 0], 0)
-}
-
-// Sold nothing on `idle` days. On the others it sold 40 units, 41 and so on, as `busy` counts them.
-fn sells_out(idle: F64, busy: List<F64>, wait: Size) -> Store {
-  history = [idle] + List.filled(39, 0.0) + busy
-  Store { daily_sales: [history], delivery: exactly(wait), shelf_limit: 40, stock: 0 }
-}
-
-test "savings that are exactly a billionth short of the whole case tie" {
-  wait = each(8, 9, 10)
-  stores = [sells_out(1.0, [9.0], wait), sells_out(1.0, [3.0, 6.0], wait)]
-  expect allocated(stores, 10, 4) == ([5, 5], 0)
-}
-
-test "equal savings that are halfway between two numbers of 30 bits tie" {
-  wait = each(13, 14, 15)
-  stores = [sells_out(21.0, [7.0], wait), sells_out(21.0, [2.0, 5.0], wait)]
-  expect allocated(stores, 4, 10) == ([2, 2], 0)
 }
 
 fn expect_certain(probability: F64) { expect 1.0 - 1e-12 <= probability <= 1.0 }
@@ -404,11 +291,6 @@ test "an arrival's rounding is scaled away, and zeros at its end change nothing"
     == if_sent(Store { ..lumpy(), arrival: [0.5, 0.5] }, 3)
 }
 
-fn outlooks(stores: [Store], supply: u32, case_size: CaseSize = 4) -> List<Outlook> {
-  var cases = List.filled(stores.size, u32(99))
-  allocate(stores, supply, case_size, edit cases).outlooks
-}
-
 fn outlook(before: F64, after: F64, early_loss: F64, shortage_probability: F64) -> Outlook {
   Outlook { lost_sales_before: before, lost_sales_after: after, early_loss, shortage_probability }
 }
@@ -444,22 +326,6 @@ test "the histograms run on through the arrival, and room goes by today's stock"
   high = Store { ..low, stock: 5 }
   expect allocated([high], 3, 4) == ([1], 2)
   expect outlooks([high], 3) == [outlook(6.0, 2.0, 0.0, 1.0)]
-}
-
-test "cases that are sure to sell take turns, whenever they arrive" {
-  arrivals: List<List<F64>> = [[0.0, 0.0, 0.1, 0.2, 0.7], [0.0, 0.3, 0.7], []]
-  var stores = arrivals.map(arrival => {
-    Store { daily_sales: [exactly(10)], delivery: exactly(7), shelf_limit: 24, stock: 0, arrival }
-  })
-
-  expect allocated(stores, 4, 4) == ([2, 1, 1], 0)
-  for n, early_loss in [36.0, 17.0, 0.0] {
-    expect outlooks(stores, 4)[n].early_loss.is_near(early_loss, 1e-12)
-  }
-
-  stores[0].arrival = [0.0, 0.999, 0.0, 0.0, 0.0, 0.0, 0.0, 0.001]
-  expect allocated(stores, 4, 4) == ([0, 2, 2], 0)
-  expect outlooks(stores, 4)[0].early_loss.is_near(10.06, 1e-12)
 }
 
 test "an arrival before any sale is the same as none" {
@@ -570,13 +436,6 @@ test "if there's too little for all that's owed, each case goes where it saves t
   expect allocated(stores, 3, 4) == ([0, 1, 2, 0], 0)
   expect allocated(stores, 4, 4) == ([1, 1, 2, 0], 0)
   expect allocated(stores, 7, 4) == ([2, 2, 2, 1], 0)
-}
-
-test "owed cases count as already given in a tie" {
-  stores = [seller(10, 0, shelf_limit: 24), seller(10, 12, shelf_limit: 24)]
-  expect allocated(stores, 4, 4) == ([1, 3], 0)
-  expect allocated(stores, 6, 4) == ([3, 3], 0)
-  expect allocated(stores, 7, 4) == ([4, 3], 0)
 }
 
 test "a case is owed even if it can't come in time" {
