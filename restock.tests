@@ -1,41 +1,12 @@
 import random
 import ./model
-import ./tests/calls { allocated, outlooks }
+import ./tests/calls { allocated, if_sent, outlooks, refusal }
 import ./tests/expectations { expect_best_use, expect_buffers_agree, prospects_of }
 import ./tests/stores { Sample, Small, SmallCase, exactly, store_of }
 
 // Sells 4 units on one day in four, and has one or two days to wait.
 fn lumpy(stock: u32 = 0, shelf_limit: u32 = 12) -> Store {
   Store { daily_sales: [[3.0, 0.0, 0.0, 0.0, 1.0]], delivery: [0.0, 0.5, 0.5], shelf_limit, stock }
-}
-
-test "a store that's refused leaves the buffer alone" {
-  var buffer = List.filled(2, 7.0)
-  bad = Store { ..lumpy(), daily_sales: [] }
-  expect demand_before_delivery(bad, edit buffer) fails :no_histograms
-  expect expected_lost_sales(bad, edit buffer) fails :no_histograms
-  expect buffer == [7.0, 7.0]
-}
-
-test "a bad store is named, even if it has no room, and nothing is allocated" {
-  var cases: List<u32> = [7, 7]
-  stores = [lumpy(), Store { ..lumpy(shelf_limit: 0), daily_sales: [] }]
-  expect allocate(stores, 3, 4, edit cases) fails BadStore { store: 1, problem: :no_histograms }
-  expect cases == [7, 7]
-}
-
-fn refusal(stores: [Store], edit cases: [u32], supply: u32 = 3) -> BadStore? {
-  _ = allocate(stores, supply, 4, edit cases) catch bad { return bad }
-  none
-}
-
-test "of several bad stores, the first is named, with its own problem" {
-  first = each(0..4)
-  var stores = List.filled(6, lumpy()), cases = List.filled(6, u32(7))
-  stores[first].delivery = [0.5]
-  stores[4].daily_sales = []
-  expect refusal(stores, edit cases) == BadStore { store: first, problem: :bad_delivery_total(0.5) }
-  expect cases == [7, 7, 7, 7, 7, 7]
 }
 
 test "the smallest saving comes before none at all" {
@@ -142,39 +113,6 @@ test "a demand that's certain has a probability of at most 1" {
   expect_certain(buffer[0])
 }
 
-test "a long list of delivery times may be off by a thousandth, and no more" {
-  var cases = List.filled(1, u32(7))
-  short = Store { ..lumpy(), delivery: List.filled(2000, 0.0004993) }
-  expect refusal([short], edit cases)
-    is some(BadStore { store: 0, problem: :bad_delivery_total(_) })
-  expect cases == [7]
-  expect allocated([Store { ..short, delivery: List.filled(2000, 0.0004996) }], 1, 4) == ([1], 0)
-}
-
-fn bad_arrival() -> List<F64> { each([0.5, 0.4], [0.0, 0.0], [1.5, -0.5], [0.0 / 0.0]) }
-
-test "the calls for one store refuse a bad arrival, and leave the buffer alone" {
-  var buffer = List.filled(2, 7.0)
-  bad = Store { ..lumpy(), arrival: bad_arrival() }
-  expect demand_before_delivery(bad, edit buffer) fails :bad_arrival_total(_)
-    | :bad_arrival_probability(_)
-  expect expected_lost_sales(bad, edit buffer) fails :bad_arrival_total(_)
-    | :bad_arrival_probability(_)
-  expect lost_sales_if_sent(bad, edit buffer) fails :bad_arrival_total(_)
-    | :bad_arrival_probability(_)
-  expect buffer == [7.0, 7.0]
-}
-
-test "an allocation names the store with a bad arrival, or its delivery if that's bad too" {
-  var cases: List<u32> = [7, 7]
-  bad = Store { ..lumpy(), arrival: bad_arrival() }
-  expect refusal([lumpy(), bad], edit cases) is some(refused)
-    and "{refused}".starts_with("store 1: arrival")
-  expect refusal([lumpy(), Store { ..bad, delivery: [0.5] }], edit cases)
-    == BadStore { store: 1, problem: :bad_delivery_total(0.5) }
-  expect cases == [7, 7]
-}
-
 test "an arrival changes no answer of the calls that send nothing" (
   sample: Sample,
   arrival: model.Weights,
@@ -187,12 +125,6 @@ test "an arrival changes no answer of the calls that send nothing" (
   expect first == second
   expect expected_lost_sales(now, edit first) == expected_lost_sales(later, edit second)
   expect first == second
-}
-
-fn if_sent(store: Store, size: Size) -> (List<F64>, Shortfall) {
-  var lost_sales = List.filled(size, 7.0)
-  shortfall = lost_sales_if_sent(store, edit lost_sales)
-  (lost_sales, shortfall)
 }
 
 // Sells one unit a day. Its cases arrive after `road` days, and its delivery after `wait`.
@@ -482,37 +414,6 @@ test "a store with no room gets nothing, whatever its minimum" {
   expect allocated([full, seller(1)], 4, 4) == ([0, 3], 1)
 }
 
-test "a minimum above the shelf limit is refused, before any later store" {
-  var cases: List<u32> = [7, 7]
-  minimum = each(41, u32.max_value())
-  second = Store { ..seller(10, 0, 40), daily_sales: [each(exactly(10), [0.0])] }
-  stores = [seller(0, minimum, 40), second]
-  expect refusal(stores, edit cases, supply: 10)
-    == BadStore { store: 0, problem: :bad_display_minimum(minimum, 40) }
-  expect cases == [7, 7]
-}
-
-test "such a minimum is refused whatever the stock, even if no case would fit" {
-  var cases: List<u32> = [7, 7]
-  (minimum, limit): (u32, u32) = each((11, 10), (u32.max_value(), 10), (20, 5), (20, 8))
-  store = Store { ..seller(1, minimum, limit), stock: each(0, 5, 20, u32.max_value()) }
-  expect refusal([seller(1), store], edit cases)
-    == BadStore { store: 1, problem: :bad_display_minimum(minimum, limit) }
-}
-
-test "a minimum is a store's last problem" {
-  var cases: List<u32> = [7, 7]
-  stores = [Store { ..seller(0, 41, 40), arrival: [0.5] }, seller(10, 0, 40)]
-  expect refusal(stores, edit cases) == BadStore { store: 0, problem: :bad_arrival_total(0.5) }
-}
-
-test "a minimum at the shelf limit is accepted, and so is any with a limit of 0" {
-  other = seller(10, 0, 40)
-  expect allocated([seller(0, 40, 40), other], 10, 4) == ([10, 0], 0)
-  expect allocated([seller(0, 41, 0), other], 10, 4) == ([0, 10], 0)
-  expect allocated([seller(0, 10, 10), other], 5, 4) == ([2, 3], 0)
-}
-
 test "the largest minimums are met exactly" {
   most = u32.max_value()
   stores = [seller(10, 0, most), seller(0, most, most)]
@@ -524,11 +425,9 @@ test "the largest minimums are met exactly" {
 // Does as the job would: checks that each minimum above a shelf limit is refused in its turn, and
 // lowers it to that limit.
 fn with_minimums_mended(take stores: List<Store>) -> List<Store> {
-  var cases = List.filled(stores.size, u32(7))
   for n in 0..stores.size {
     if 0 < stores[n].shelf_limit < stores[n].display_minimum {
-      expect refusal(stores, edit cases) is some(bad) and bad.store == n
-      expect cases.all(count => count == 7)
+      expect refusal(stores) is some(bad) and bad.store == n
       stores[n].display_minimum = stores[n].shelf_limit
     }
   }
@@ -583,81 +482,4 @@ test "every supply is divided as if the owed cases had a round of their own" (se
   for supply in 0..u32(80 / case_size) {
     expect allocated(stores, supply, case_size) == in_two_rounds(stores, supply, case_size)
   }
-}
-
-// What each of the four calls returns for a store, and leaves in its array.
-data Answers { tails: List<Tail>, shortfall: Shortfall, plan: Plan, arrays: List<List<F64>> }
-
-fn answers(store: Store) -> Answers {
-  var chances = List.filled(6, 7.0), lost = List.filled(6, 7.0), cases = List.filled(2, u32(7))
-  tails: List<Tail> = [
-    demand_before_delivery(store, edit chances),
-    expected_lost_sales(store, edit lost),
-  ]
-  (lost_if_sent, shortfall) = if_sent(store, 6)
-  plan = allocate([store, lumpy()], 3, 1, edit cases)
-  Answers { tails, shortfall, plan, arrays: [chances, lost, lost_if_sent, cases.map(n => F64(n))] }
-}
-
-fn ending_in(remainder: F64) -> List<F64> { [0.0, 0.8, 0.2, remainder] }
-
-test "a delivery's remainder that's just below 0 counts as 0" {
-  found = answers(Store { ..seller(1, 0, 40), delivery: ending_in(each(1.0 - 0.8 - 0.2, -1e-9)) })
-  expect found == answers(Store { ..seller(1, 0, 40), delivery: ending_in(0.0) })
-  expect found.plan.outlooks[0].lost_sales_before.is_near(1.2, 1e-12)
-}
-
-test "so does an arrival's" {
-  found = answers(Store { ..seller(1, 0, 40), arrival: ending_in(each(1.0 - 0.8 - 0.2, -1e-9)) })
-  expect found == answers(Store { ..seller(1, 0, 40), arrival: ending_in(0.0) })
-  expect found.shortfall.early_loss.is_near(1.2, 1e-12)
-}
-
-test "anything lower is refused, and so is any negative weight" {
-  var cases: List<u32> = [7]
-  waits = ending_in(each(-2e-9, F64(-1e-9).nextafter(-1.0)))
-  expect refusal([Store { ..seller(1), delivery: waits }], edit cases)
-    == BadStore { store: 0, problem: :bad_delivery_probability(3) }
-  expect refusal([Store { ..seller(1), arrival: waits }], edit cases)
-    == BadStore { store: 0, problem: :bad_arrival_probability(3) }
-  expect refusal([Store { ..seller(1), daily_sales: [[0.8, 0.2, 1.0 - 0.8 - 0.2]] }], edit cases)
-    == BadStore { store: 0, problem: :bad_weight(0, 2) }
-}
-
-// Takes each zero below 0, by anything from the smallest float up to a billionth.
-fn with_remainders(edit rng: random.Rng, waits: [F64]) -> List<F64> {
-  waits.map(chance => match rng.below(3) {
-    _ if chance != 0.0 => chance
-    0 => -1e-9
-    1 => -1e-9 * rng.float()
-    else => F64(-1e-9).ldexp(-rng.below(1045))
-  })
-}
-
-test "remainders on any days change no answer, however many there are" (seed: u64) {
-  var rng = random.new(seed)
-  var plain = store_of(model.any_forecast(edit rng), u32(rng.below(5)), 12)
-  plain.arrival = if rng.below(4) == 0 { [] } else { model.any_arrival(edit rng) }
-  plain.delivery += List.filled(rng.below(2) * rng.below(300), 0.0)
-
-  delivery = with_remainders(edit rng, plain.delivery)
-  arrival = with_remainders(edit rng, plain.arrival)
-  expect answers(Store { ..plain, delivery, arrival }) == answers(plain)
-}
-
-test "nor do they count toward a total, or toward what it may be off by" {
-  var cases: List<u32> = [7]
-  start: List<F64> = each([0.5, 0.499998], [0.5, 0.499997], [0.5, 0.500003], [0.0], [0.5, -0.5])
-  waits = start + List.filled(each(1, 3000), -1e-9)
-  expect refusal([Store { ..seller(1), delivery: waits }], edit cases)
-    == refusal([Store { ..seller(1), delivery: start }], edit cases)
-  expect refusal([Store { ..seller(1), arrival: waits }], edit cases)
-    == refusal([Store { ..seller(1), arrival: start }], edit cases)
-}
-
-test "the last day can take what's left of any whole percents" {
-  first = each(0..=100)
-  (a, b) = (F64(first) / 100.0, F64(100 - first) / 100.0)
-  found = answers(Store { ..seller(1), delivery: [0.0, a, b, 1.0 - a - b] })
-  expect found.plan.outlooks[0].lost_sales_before.is_near(a + 2.0 * b, 1e-12)
 }
