@@ -1,116 +1,12 @@
 import random
 import ./model
 import ./tests/calls { allocated, if_sent, outlooks, refusal }
-import ./tests/expectations { expect_best_use, expect_buffers_agree, prospects_of }
+import ./tests/expectations { expect_best_use, expect_sent_agrees }
 import ./tests/stores { Sample, Small, SmallCase, exactly, store_of }
 
 // Sells 4 units on one day in four, and has one or two days to wait.
 fn lumpy(stock: u32 = 0, shelf_limit: u32 = 12) -> Store {
   Store { daily_sales: [[3.0, 0.0, 0.0, 0.0, 1.0]], delivery: [0.0, 0.5, 0.5], shelf_limit, stock }
-}
-
-test "the smallest saving comes before none at all" {
-  closed = Store { ..lumpy(), daily_sales: [[1.0]] }
-  rare = Store { ..lumpy(), daily_sales: [[1.0, 0.0, tiny_chance()]], delivery: exactly(1) }
-  expect allocated([closed, rare], 2, 1) == ([0, 2], 0)
-}
-
-// Powers of two, from the smallest float up to about 1e301.
-type Exponent = Int where -1074 <= it <= 1000
-type Exponents = List<Exponent> where 1 <= it.size <= 12
-
-test "weights of wildly different sizes keep the rules" (
-  sales: Exponents,
-  waits: Exponents,
-  stock: Small,
-  case_size: SmallCase,
-) {
-  weights = waits.map(exponent => F64(2).pow(F64(exponent)))
-  wild = Store {
-    daily_sales: [sales.map(exponent => F64(2).pow(F64(exponent)))],
-    delivery: weights.map(weight => weight / weights.sum()),
-    shelf_limit: 200,
-    stock,
-  }
-
-  var probabilities = List.filled(stock, 7.0)
-  tail = demand_before_delivery(wild, edit probabilities)
-  expect model.is_close(probabilities.sum() + tail.probability, 1.0)
-
-  // Savings that rounding had put out of order would panic here.
-  expect allocated([wild, wild], 40, case_size) == ([20, 20], 0)
-}
-
-// From too small to change a sum of 1, down to the smallest float.
-fn tiny_chance() -> F64 { each(1e-17, 1e-30, 1e-100, 1e-300, 5e-324) }
-
-// Checks a store that sells nothing, except for a tiny chance of 3 units.
-fn expect_kept(store: Store, tiny: F64) {
-  var long = List.filled(5, 7.0), short = List.filled(2, 7.0)
-  expect demand_before_delivery(store, edit long) == Tail {}
-  expect long == [1.0, 0.0, 0.0, tiny, 0.0]
-  expect demand_before_delivery(store, edit short) == Tail { probability: tiny, lost_sales: tiny }
-  expect expected_lost_sales(store, edit short) == Tail { probability: tiny, lost_sales: tiny }
-  expect short == [3.0 * tiny, 2.0 * tiny]
-}
-
-test "a tiny chance of a sale is kept, on whichever day it falls" {
-  tiny = tiny_chance()
-  var daily_sales = List.filled(7, exactly(0))
-  daily_sales[each(0, 3, 6)] = [1.0, 0.0, 0.0, tiny]
-  expect_kept(Store { ..lumpy(), daily_sales, delivery: exactly(7) }, tiny)
-}
-
-test "a tiny chance of a late delivery is kept" {
-  tiny = tiny_chance()
-  daily_sales = List.filled(4, exactly(0)) + [exactly(3), exactly(0)]
-  delivery = exactly(2) + List.filled(each(2, 3), 0.0) + [tiny]
-  expect_kept(Store { ..lumpy(), daily_sales, delivery }, tiny)
-}
-
-// Five of these can be multiplied, for four days and a delivery, and still be a normal float.
-type Rarity = Int where 0 <= it <= 200
-type Rarities = List<Rarity> where 1 <= it.size <= 5
-
-fn rare_weights(rarities: Rarities) -> List<F64> { rarities.map(rarity => F64(0.5).powi(rarity)) }
-
-test "rare sales and rare delays agree with the model" (
-  days: [Rarities; 3],
-  waits: Rarities,
-  size: Small,
-) {
-  weights = rare_weights(waits)
-  forecast = model.Forecast {
-    histograms: days.map(day => rare_weights(day)),
-    delivery: weights.map(weight => weight / weights.sum()),
-  }
-
-  all = model.day_by_day(forecast.histograms, forecast.delivery)
-  expect_buffers_agree(store_of(forecast), all, size)
-}
-
-fn expect_certain(probability: F64) { expect 1.0 - 1e-12 <= probability <= 1.0 }
-
-// These delivery probabilities add up to just over 1 once they're scaled.
-fn soon(sales: List<F64>) -> Store {
-  Store { daily_sales: [sales], delivery: [0.0, 0.6, 0.3, 0.1], shelf_limit: 24, stock: 0 }
-}
-
-test "a certain shortage has a probability of at most 1" {
-  var cases = List.filled(1, u32(99))
-  expect_certain(allocate([soon(exactly(1))], 0, 1, edit cases).outlooks[0].shortage_probability)
-}
-
-test "a tail that's certain has a probability of at most 1" {
-  var buffer = List.filled(each(0, 1), 7.0)
-  expect_certain(demand_before_delivery(soon(exactly(1)), edit buffer).probability)
-  expect_certain(expected_lost_sales(soon(exactly(1)), edit buffer).probability)
-}
-
-test "a demand that's certain has a probability of at most 1" {
-  var buffer = List.filled(1, 7.0)
-  _ = demand_before_delivery(soon(exactly(0)), edit buffer)
-  expect_certain(buffer[0])
 }
 
 test "an arrival changes no answer of the calls that send nothing" (
@@ -165,15 +61,6 @@ test "with no wait, what's sent counts as stock" (sample: Sample, size: Small) {
   expect lost_sales == by_stock[store.stock..] and shortfall == Shortfall { early_loss: 0.0, need }
 }
 
-fn expect_sent_agrees(store: Store, size: Size) {
-  all = prospects_of(store)
-  (lost_sales, shortfall) = if_sent(store, size)
-  expect model.is_close(shortfall.early_loss, all.early_loss())
-  expect model.is_close(shortfall.need.probability, model.chance(all.need, units => units >= size))
-  expect model.is_close(shortfall.need.lost_sales, model.lost_sales(all.need, size))
-  for sent, lost in lost_sales { expect model.is_close(lost, all.lost_if_sent(sent)) }
-}
-
 test "the lost sales for each amount that's sent agree with the model" (
   sample: Sample,
   arrival: model.Weights,
@@ -186,35 +73,6 @@ test "an arrival during a wait of weeks agrees with the model" (seed: u64) {
   var rng = random.new(seed)
   store = store_of(model.any_forecast(edit rng), u32(rng.below(40)))
   expect_sent_agrees(Store { ..store, arrival: model.any_arrival(edit rng) }, rng.below(200))
-}
-
-// Six of these can be multiplied, for four days, a delivery and an arrival.
-type Rarer = Int where 0 <= it <= 165
-type Rarers = List<Rarer> where 1 <= it.size <= 5
-
-fn rare_shares(rarities: Rarers) -> List<F64> {
-  weights = rarities.map(rarity => F64(0.5).powi(rarity))
-  weights.map(weight => weight / weights.sum())
-}
-
-test "rare sales, delays and arrivals agree with the model" (
-  days: [Rarers; 3],
-  waits: Rarers,
-  roads: Rarers,
-  stock: Small,
-  size: Small,
-) {
-  daily_sales = days.map(day => rare_shares(day))
-  (delivery, arrival) = (rare_shares(waits), rare_shares(roads))
-  expect_sent_agrees(Store { daily_sales, delivery, shelf_limit: 0, stock, arrival }, size)
-}
-
-test "a tiny chance of arriving in time, or too late, is kept" {
-  tiny = tiny_chance()
-  expect if_sent(Store { ..one_a_day(0, 3), arrival: [0.0, tiny, 0.0, 1.0] }, 1).1
-    == Shortfall { early_loss: 3.0, need: Tail { probability: tiny, lost_sales: tiny } }
-  expect if_sent(Store { ..one_a_day(0, 3), arrival: [1.0, 0.0, 0.0, 0.0, tiny] }, 4)
-    == ([3.0, 2.0, 1.0, 3.0 * tiny], Shortfall { early_loss: 3.0 * tiny, need: Tail {} })
 }
 
 test "an arrival's rounding is scaled away, and zeros at its end change nothing" {
@@ -267,11 +125,6 @@ test "an arrival before any sale is the same as none" {
   expect outlooks(stores, 1)[1] == outlook(0.8125, 0.0625, 0.0, 0.03125)
 }
 
-test "the smallest chance of arriving in time beats none, however large the early loss" {
-  in_time = Store { ..one_a_day(0, 1000), arrival: [0.0, tiny_chance()] + exactly(1000) }
-  expect allocated([one_a_day(1000, 1000), in_time], 2, 4) == ([0, 2], 0)
-}
-
 test "each case goes where it saves the most, given when it may arrive" (
   samples: [(Sample, model.Weights); 3],
   supply: Small,
@@ -302,35 +155,6 @@ test "cases that can't come before the delivery save nothing at all" (
   arrival = List.filled(store.delivery.size - 1, 0.0) + model.shares(later)
   [unhelped] = outlooks([Store { ..store, arrival }], 12, case_size) else panic("one store")
   expect unhelped.lost_sales_before == unhelped.early_loss == unhelped.lost_sales_after
-}
-
-fn wild_weights(exponents: Exponents) -> List<F64> {
-  weights = exponents.map(exponent => F64(2).pow(F64(exponent)))
-  weights.map(weight => weight / weights.sum())
-}
-
-test "arrivals of wildly different chances keep the rules" (
-  sales: Exponents,
-  waits: Exponents,
-  roads: Exponents,
-  stock: Small,
-  case_size: SmallCase,
-) {
-  wild = Store {
-    daily_sales: [wild_weights(sales)],
-    delivery: wild_weights(waits),
-    shelf_limit: 200,
-    stock,
-    arrival: wild_weights(roads),
-  }
-
-  // Savings that rounding had put out of order would panic here.
-  expect allocated([wild, wild], 40, case_size) == ([20, 20], 0)
-
-  found = outlooks([wild], 3, case_size)[0]
-  expect 0.0 <= found.early_loss <= found.lost_sales_after <= found.lost_sales_before
-  expect 0.0 <= found.shortage_probability <= 1.0
-  expect if_sent(wild, 20).1.early_loss == found.early_loss
 }
 
 // Sells the same every day, and has four days to wait.

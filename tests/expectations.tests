@@ -4,6 +4,7 @@ import ../model
 import ../restock { allocate, demand_before_delivery, expected_lost_sales }
 import ../shelf { CaseSize, Outlook }
 import ../store { Store }
+import ./calls { if_sent }
 
 // Checks both of the calls that send nothing, with buffers of this size.
 pub fn expect_buffers_agree(store: Store, all: [model.Outcome], size: Size) {
@@ -18,12 +19,22 @@ pub fn expect_buffers_agree(store: Store, all: [model.Outcome], size: Size) {
   }
 }
 
-pub fn prospects_of(store: Store) -> model.Prospects {
+fn prospects_of(store: Store) -> model.Prospects {
   if store.arrival.is_empty() {
     return model.with_no_wait(model.day_by_day(store.daily_sales, store.delivery), store.stock)
   }
 
   model.with_arrival(store.daily_sales, store.delivery, store.arrival, store.stock)
+}
+
+// Checks the lost sales for each number of units that's sent, with a buffer of this size.
+pub fn expect_sent_agrees(store: Store, size: Size) {
+  all = prospects_of(store)
+  (lost_sales, shortfall) = if_sent(store, size)
+  expect model.is_close(shortfall.early_loss, all.early_loss())
+  expect model.is_close(shortfall.need.probability, model.chance(all.need, units => units >= size))
+  expect model.is_close(shortfall.need.lost_sales, model.lost_sales(all.need, size))
+  for sent, lost in lost_sales { expect model.is_close(lost, all.lost_if_sent(sent)) }
 }
 
 // Checks the outlook of a store that was sent this many units.
