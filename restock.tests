@@ -1,160 +1,12 @@
 import random
 import ./model
-import ./tests/calls { allocated, if_sent, outlooks, refusal }
-import ./tests/expectations { expect_best_use, expect_sent_agrees }
-import ./tests/stores { Sample, Small, SmallCase, exactly, store_of }
+import ./tests/calls { allocated, if_sent, outlook, outlooks, refusal }
+import ./tests/expectations { expect_best_use }
+import ./tests/stores { Sample, Small, SmallCase, exactly, lumpy_on_the_road }
 
 // Sells 4 units on one day in four, and has one or two days to wait.
 fn lumpy(stock: u32 = 0, shelf_limit: u32 = 12) -> Store {
   Store { daily_sales: [[3.0, 0.0, 0.0, 0.0, 1.0]], delivery: [0.0, 0.5, 0.5], shelf_limit, stock }
-}
-
-test "an arrival changes no answer of the calls that send nothing" (
-  sample: Sample,
-  arrival: model.Weights,
-  size: Small,
-) {
-  now = sample.store()
-  later = Store { ..now, arrival: model.shares(arrival) }
-  var first = List.filled(size, 7.0), second = List.filled(size, 7.0)
-  expect demand_before_delivery(now, edit first) == demand_before_delivery(later, edit second)
-  expect first == second
-  expect expected_lost_sales(now, edit first) == expected_lost_sales(later, edit second)
-  expect first == second
-}
-
-// Sells one unit a day. Its cases arrive after `road` days, and its delivery after `wait`.
-fn one_a_day(road: Size, wait: Size, stock: u32 = 0) -> Store {
-  Store {
-    daily_sales: [exactly(1)],
-    delivery: exactly(wait),
-    shelf_limit: 12,
-    stock,
-    arrival: exactly(road),
-  }
-}
-
-test "what's sent is added to the stock that's left, and saves nothing before it comes" {
-  expect if_sent(one_a_day(2, 6, stock: 3), 6)
-    == ([3.0, 2.0, 1.0, 0.0, 0.0, 0.0], Shortfall { early_loss: 0.0, need: Tail {} })
-  expect if_sent(one_a_day(2, 6, stock: 1), 6)
-    == ([5.0, 4.0, 3.0, 2.0, 1.0, 1.0], Shortfall { early_loss: 1.0, need: Tail {} })
-}
-
-fn lumpy_on_the_road() -> Store {
-  Store { ..lumpy(stock: 2), delivery: [0.0, 0.0, 0.5, 0.5], arrival: [0.25, 0.5, 0.25] }
-}
-
-test "need beyond the buffer's end is reported, and counted in the lost sales" {
-  (lost_sales, shortfall) = if_sent(lumpy_on_the_road(), 3)
-  expect lost_sales == [1.484375, 1.154296875, 0.82421875] and shortfall.early_loss == 0.53125
-  expect shortfall.need == Tail { probability: 0.095703125, lost_sales: 0.197265625 }
-  expect if_sent(lumpy_on_the_road(), 0).1
-    == Shortfall { early_loss: 0.53125, need: Tail { probability: 1.0, lost_sales: 0.953125 } }
-}
-
-test "with no wait, what's sent counts as stock" (sample: Sample, size: Small) {
-  store = Store { ..sample.store(), arrival: each([], [1.0], [1.0, 0.0, 0.0]) }
-  var by_stock = List.filled(store.stock + size + 1, 7.0)
-  need = expected_lost_sales(store, edit by_stock)
-  (lost_sales, shortfall) = if_sent(store, size + 1)
-  expect lost_sales == by_stock[store.stock..] and shortfall == Shortfall { early_loss: 0.0, need }
-}
-
-test "the lost sales for each amount that's sent agree with the model" (
-  sample: Sample,
-  arrival: model.Weights,
-  size: Small,
-) {
-  expect_sent_agrees(Store { ..sample.store(), arrival: model.shares(arrival) }, size)
-}
-
-test "an arrival during a wait of weeks agrees with the model" (seed: u64) {
-  var rng = random.new(seed)
-  store = store_of(model.any_forecast(edit rng), u32(rng.below(40)))
-  expect_sent_agrees(Store { ..store, arrival: model.any_arrival(edit rng) }, rng.below(200))
-}
-
-test "an arrival's rounding is scaled away, and zeros at its end change nothing" {
-  half = each(0.4999996, 0.5000004)
-  expect if_sent(Store { ..lumpy(), arrival: [half, half] + List.filled(each(0, 9), 0.0) }, 3)
-    == if_sent(Store { ..lumpy(), arrival: [0.5, 0.5] }, 3)
-}
-
-fn outlook(before: F64, after: F64, early_loss: F64, shortage_probability: F64) -> Outlook {
-  Outlook { lost_sales_before: before, lost_sales_after: after, early_loss, shortage_probability }
-}
-
-test "a case goes to the store that it reaches sooner" {
-  stores = [one_a_day(3, 4), one_a_day(1, 4)]
-  expect allocated(stores, 1, 4) == ([0, 1], 0)
-  expect outlooks(stores, 1) == [outlook(4.0, 4.0, 3.0, 1.0), outlook(4.0, 1.0, 1.0, 1.0)]
-
-  now = stores.map(store => Store { ..store, arrival: [] })
-  expect allocated(now, 1, 4) == ([1, 0], 0)
-  expect outlooks(now, 1) == [outlook(4.0, 0.0, 0.0, 0.0), outlook(4.0, 4.0, 0.0, 1.0)]
-}
-
-test "a shortage is any sale that's lost, early or late" {
-  expect outlooks([lumpy_on_the_road()], 1) == [outlook(1.484375, 0.6328125, 0.53125, 0.2734375)]
-}
-
-test "a store is still eligible if its cases can't come in time" {
-  stores = [one_a_day(4, 4), one_a_day(9, 4), Store { ..one_a_day(3, 4), shelf_limit: 4 }]
-  expect allocated(stores, 1, 4) == ([0, 0, 1], 0)
-  expect allocated(stores, 4, 4) == ([2, 1, 1], 0)
-
-  unhelped = outlook(4.0, 4.0, 4.0, 1.0)
-  expect outlooks(stores, 4) == [unhelped, unhelped, outlook(4.0, 3.0, 3.0, 1.0)]
-}
-
-test "the histograms run on through the arrival, and room goes by today's stock" {
-  low = Store { ..one_a_day(1, 4, stock: 2), daily_sales: [exactly(5), exactly(0), exactly(1)] }
-  expect allocated([low], 3, 4) == ([2], 1)
-  expect outlooks([low], 3) == [outlook(9.0, 3.0, 3.0, 1.0)]
-
-  high = Store { ..low, stock: 5 }
-  expect allocated([high], 3, 4) == ([1], 2)
-  expect outlooks([high], 3) == [outlook(6.0, 2.0, 0.0, 1.0)]
-}
-
-test "an arrival before any sale is the same as none" {
-  second = Store { ..lumpy(stock: 2), arrival: each([], [1.0], [1.0, 0.0, 0.0]) }
-  stores = [Store { ..second, daily_sales: [exactly(1)] }, second]
-  expect allocated(stores, 1, 4) == ([0, 1], 0)
-  expect outlooks(stores, 1)[1] == outlook(0.8125, 0.0625, 0.0, 0.03125)
-}
-
-test "each case goes where it saves the most, given when it may arrive" (
-  samples: [(Sample, model.Weights); 3],
-  supply: Small,
-  case_size: SmallCase,
-) {
-  stores =
-    samples.map(((sample, roads)) => Store { ..sample.store(), arrival: model.shares(roads) })
-  expect_best_use(stores, supply, case_size)
-}
-
-test "so do hundreds of cases, during waits of weeks" (seed: u64) {
-  var rng = random.new(seed)
-  stores = List.filled_by(2 + rng.below(2), _ => Store {
-    ..store_of(model.any_forecast(edit rng), u32(rng.below(20)), u32(rng.below(300))),
-    arrival: model.any_arrival(edit rng),
-  })
-
-  case_size = CaseSize(1 + rng.below(6))
-  expect_best_use(stores, u32(rng.below(400) / case_size), case_size)
-}
-
-test "cases that can't come before the delivery save nothing at all" (
-  sample: Sample,
-  later: model.Weights,
-  case_size: SmallCase,
-) {
-  store = sample.store()
-  arrival = List.filled(store.delivery.size - 1, 0.0) + model.shares(later)
-  [unhelped] = outlooks([Store { ..store, arrival }], 12, case_size) else panic("one store")
-  expect unhelped.lost_sales_before == unhelped.early_loss == unhelped.lost_sales_after
 }
 
 // Sells the same every day, and has four days to wait.
@@ -202,7 +54,7 @@ test "a case is owed even if it can't come in time" {
 
 test "the calls for one store ignore its minimum" {
   late = Store { ..seller(1), arrival: exactly(9) }
-  plain = each(late, seller(0, 0, 40), lumpy(), lumpy_on_the_road())
+  plain = each(late, seller(0, 0, 40), lumpy(), lumpy_on_the_road)
   store = Store { ..plain, display_minimum: each(4, 41, 99, u32.max_value()) }
   var first = List.filled(6, 7.0), second = List.filled(6, 7.0)
   expect demand_before_delivery(plain, edit first) == demand_before_delivery(store, edit second)

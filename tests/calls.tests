@@ -16,6 +16,16 @@ pub fn outlooks(stores: [Store], supply: u32, case_size: CaseSize = 4) -> List<O
   allocate(stores, supply, case_size, edit cases).outlooks
 }
 
+// An outlook to compare with one of those.
+pub fn outlook(before: F64, after: F64, early: F64, shortage: F64) -> Outlook {
+  Outlook {
+    lost_sales_before: before,
+    lost_sales_after: after,
+    early_loss: early,
+    shortage_probability: shortage,
+  }
+}
+
 // Why an allocation is refused, if it is. A refusal has to leave the array as it was.
 pub fn refusal(stores: [Store], supply: u32 = 3) -> BadStore? {
   var cases = List.filled(stores.size, u32(7))

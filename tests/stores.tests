@@ -21,6 +21,14 @@ pub fn selling(
 // Sells 4 units on one day in four, and has one or two days to wait.
 pub const lumpy = selling([3.0, 0.0, 0.0, 0.0, 1.0], delivery: [0.0, 0.5, 0.5])
 
+// The same sales, with 2 in stock, a longer wait, and cases that take up to two days to come.
+pub const lumpy_on_the_road = Store {
+  ..lumpy,
+  stock: 2,
+  delivery: [0.0, 0.0, 0.5, 0.5],
+  arrival: [0.25, 0.5, 0.25],
+}
+
 // A store for a forecast that was drawn or generated.
 pub fn store_of(forecast: model.Forecast, stock: u32 = 0, shelf_limit: u32 = 0) -> Store {
   Store { daily_sales: forecast.histograms, delivery: forecast.delivery, shelf_limit, stock }
