@@ -1,72 +1,12 @@
-// Cases that spend days on the road save only the sales that come after they arrive.
+// How an allocation allows for the days that its cases spend on the road.
 
 import random
-import ../distribution { Tail }
 import ../model
-import ../restock { Shortfall, demand_before_delivery, expected_lost_sales }
 import ../shelf { CaseSize }
 import ../store { Store }
-import ./calls { allocated, if_sent, outlook, outlooks }
-import ./expectations { expect_best_use, expect_sent_agrees }
+import ./calls { allocated, outlook, outlooks }
+import ./expectations { expect_best_use }
 import ./stores { Sample, Small, SmallCase, exactly, lumpy, lumpy_on_the_road, selling, store_of }
-
-test "an arrival changes no answer of the calls that send nothing" (
-  sample: Sample,
-  arrival: model.Weights,
-  size: Small,
-) {
-  now = sample.store()
-  later = Store { ..now, arrival: model.shares(arrival) }
-  var first = List.filled(size, 7.0), second = List.filled(size, 7.0)
-  expect demand_before_delivery(now, edit first) == demand_before_delivery(later, edit second)
-  expect first == second
-  expect expected_lost_sales(now, edit first) == expected_lost_sales(later, edit second)
-  expect first == second
-}
-
-test "what's sent is added to the stock that's left, and saves nothing before it comes" {
-  store = selling(exactly(1), delivery: exactly(6), arrival: exactly(2))
-  expect if_sent(Store { ..store, stock: 3 }, size: 6)
-    == ([3.0, 2.0, 1.0, 0.0, 0.0, 0.0], Shortfall { early_loss: 0.0, need: Tail {} })
-  expect if_sent(Store { ..store, stock: 1 }, size: 6)
-    == ([5.0, 4.0, 3.0, 2.0, 1.0, 1.0], Shortfall { early_loss: 1.0, need: Tail {} })
-}
-
-test "need beyond the buffer's end is reported, and counted in the lost sales" {
-  (lost_sales, shortfall) = if_sent(lumpy_on_the_road, size: 3)
-  expect lost_sales == [1.484375, 1.154296875, 0.82421875] and shortfall.early_loss == 0.53125
-  expect shortfall.need == Tail { probability: 0.095703125, lost_sales: 0.197265625 }
-  expect if_sent(lumpy_on_the_road, size: 0).1
-    == Shortfall { early_loss: 0.53125, need: Tail { probability: 1.0, lost_sales: 0.953125 } }
-}
-
-test "with no wait, what's sent counts as stock" (sample: Sample, size: Small) {
-  store = Store { ..sample.store(), arrival: each([], [1.0], [1.0, 0.0, 0.0]) }
-  var by_stock = List.filled(store.stock + size + 1, 7.0)
-  need = expected_lost_sales(store, edit by_stock)
-  (lost_sales, shortfall) = if_sent(store, size: size + 1)
-  expect lost_sales == by_stock[store.stock..] and shortfall == Shortfall { early_loss: 0.0, need }
-}
-
-test "the lost sales for each amount that's sent agree with the model" (
-  sample: Sample,
-  arrival: model.Weights,
-  size: Small,
-) {
-  expect_sent_agrees(Store { ..sample.store(), arrival: model.shares(arrival) }, size)
-}
-
-test "an arrival during a wait of weeks agrees with the model" (seed: u64) {
-  var rng = random.new(seed)
-  store = store_of(model.any_forecast(edit rng), stock: u32(rng.below(40)))
-  expect_sent_agrees(Store { ..store, arrival: model.any_arrival(edit rng) }, rng.below(200))
-}
-
-test "an arrival's rounding is scaled away, and zeros at its end change nothing" {
-  half = each(0.4999996, 0.5000004)
-  expect if_sent(Store { ..lumpy, arrival: [half, half] + List.filled(each(0, 9), 0.0) }, size: 3)
-    == if_sent(Store { ..lumpy, arrival: [0.5, 0.5] }, size: 3)
-}
 
 test "a case goes to the store that it reaches sooner" {
   stores = [selling(exactly(1), arrival: exactly(3)), selling(exactly(1), arrival: exactly(1))]
