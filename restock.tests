@@ -34,6 +34,17 @@ test "lost sales count the demand beyond the buffer's end" {
   expect tail == Tail { probability: 0.34375, lost_sales: 0.46875 }
 }
 
+test "a histogram that was cut short is scaled up, and has no tail of its own" {
+  store = selling([0.5, 0.3], delivery: exactly(2))
+  var chances = List.filled(2, 7.0), lost_sales = List.filled(3, 7.0)
+  tail = demand_before_delivery(store, edit chances)
+  expect model.is_close(chances[0], 0.390625) and model.is_close(chances[1], 0.46875)
+  expect model.is_close(tail.probability, 0.140625) and tail.lost_sales == 0.0
+
+  _ = expected_lost_sales(store, edit lost_sales)
+  for level, lost in [0.75, 0.140625, 0.0] { expect model.is_close(lost_sales[level], lost) }
+}
+
 test "each day of a long wait has its own histogram" {
   // The first day always sells 1 unit, the second 2, and so on.
   days = each(7, 30, 365)

@@ -1,10 +1,12 @@
 // How an allocation allows for the days that its cases spend on the road.
 
 import random
+import ../distribution { Tail }
 import ../model
+import ../restock { Shortfall }
 import ../shelf { CaseSize }
 import ../store { Store }
-import ./calls { allocated, outlook, outlooks }
+import ./calls { allocated, if_sent, outlook, outlooks }
 import ./expectations { expect_best_use }
 import ./stores { Sample, Small, SmallCase, exactly, lumpy, lumpy_on_the_road, selling, store_of }
 
@@ -41,6 +43,27 @@ test "a store is still eligible if its cases can't come in time" {
   unhelped = outlook(before: 4.0, after: 4.0, early: 4.0, shortage: 1.0)
   expect outlooks(stores, supply: 4)
     == [unhelped, unhelped, outlook(before: 4.0, after: 3.0, early: 3.0, shortage: 1.0)]
+}
+
+test "a store whose delivery comes before any sale gets the cases that no other has room for" {
+  stores = [
+    selling(exactly(5), delivery: [1.0], arrival: [0.0, 1.0]),
+    selling(exactly(1), shelf_limit: 4),
+  ]
+  expect allocated(stores, supply: 3) == ([2, 1], 0)
+  expect outlooks(stores, supply: 3) == [
+    outlook(before: 0.0, after: 0.0, early: 0.0, shortage: 0.0),
+    outlook(before: 4.0, after: 0.0, early: 0.0, shortage: 0.0),
+  ]
+}
+
+test "a store that's over its shelf limit gets nothing, but still has its early loss and need" {
+  store = selling(exactly(2), arrival: exactly(3), stock: 5, shelf_limit: each(4, 0))
+  expect allocated([store], supply: 2) == ([0], 2)
+  expect outlooks([store], supply: 2)
+    == [outlook(before: 3.0, after: 3.0, early: 1.0, shortage: 1.0)]
+  expect if_sent(store, size: 4)
+    == ([3.0, 2.0, 1.0, 1.0], Shortfall { early_loss: 1.0, need: Tail {} })
 }
 
 test "the histograms run on through the arrival, and room goes by today's stock" {

@@ -82,6 +82,27 @@ test "a store with no room gets nothing, whatever its minimum" {
   expect allocated([full, selling(exactly(1))], supply: 4) == ([0, 3], 1)
 }
 
+test "owed cases, then the best savings, then the spare room are served as the supply grows" {
+  stores = [
+    lumpy_on_the_road,
+    selling(exactly(0), stock: 3, minimum: 10, shelf_limit: 10),
+    selling(exactly(1), arrival: exactly(2), minimum: 4, shelf_limit: 8),
+    selling(exactly(10), minimum: 99, shelf_limit: 0),
+  ]
+
+  expect allocated(stores, supply: 1) == ([0, 0, 1, 0], 0)
+  expect allocated(stores, supply: 2) == ([0, 1, 1, 0], 0)
+  expect allocated(stores, supply: 3) == ([1, 1, 1, 0], 0)
+  expect allocated(stores, supply: 4) == ([2, 1, 1, 0], 0)
+  expect allocated(stores, supply: 6) == ([2, 1, 2, 0], 1)
+  expect outlooks(stores, supply: 3) == [
+    outlook(before: 1.484375, after: 0.6328125, early: 0.53125, shortage: 0.2734375),
+    outlook(before: 0.0, after: 0.0, early: 0.0, shortage: 0.0),
+    outlook(before: 4.0, after: 2.0, early: 2.0, shortage: 1.0),
+    outlook(before: 40.0, after: 40.0, early: 0.0, shortage: 1.0),
+  ]
+}
+
 test "the largest minimums are met exactly" {
   most = u32.max_value()
   stores = [

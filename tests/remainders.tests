@@ -6,6 +6,7 @@ import ../distribution { Tail }
 import ../model
 import ../restock {
   BadStore, Plan, Shortfall, allocate, demand_before_delivery, expected_lost_sales,
+  lost_sales_if_sent,
 }
 import ../store { Store }
 import ./calls { if_sent, refusal }
@@ -79,6 +80,20 @@ test "remainders don't count toward a total, or toward what it may be off by" {
     == refusal([selling(exactly(1), delivery: start)])
   expect refusal([selling(exactly(1), arrival: waits)])
     == refusal([selling(exactly(1), arrival: start)])
+}
+
+test "an arrival that's sure to be today, but for rounding, is the same as none" {
+  expect answers(selling(exactly(1), arrival: each([0.999999], [1.0, -1e-9])))
+    == answers(selling(exactly(1)))
+}
+
+test "an arrival that has only a remainder adds up to 0, and every call refuses it" {
+  store = selling(exactly(1), arrival: [-1e-9])
+  var buffer = List.filled(2, 7.0)
+  expect demand_before_delivery(store, edit buffer) fails :bad_arrival_total(total) and total == 0.0
+  expect expected_lost_sales(store, edit buffer) fails :bad_arrival_total(total) and total == 0.0
+  expect lost_sales_if_sent(store, edit buffer) fails :bad_arrival_total(total) and total == 0.0
+  expect refusal([store]) is some(bad) and "{bad}" == "store 0: arrival adds up to 0, and not to 1"
 }
 
 test "the last day can take what's left of any whole percents" {

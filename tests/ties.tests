@@ -129,6 +129,17 @@ test "savings that differ only in their last digits tie, though neither is sure"
   expect one_case_between([1.0, chance], [1.0, chance * (1.0 + 1e-14)]) == ([1, 0], 0)
 }
 
+test "a saving ties with the whole case if it's 1.07 billionths short, but not 1.08" {
+  expect one_case_between([1.07e-9, 1.0 - 1.07e-9], exactly(1)) == ([1, 0], 0)
+  expect one_case_between([1.08e-9, 1.0 - 1.08e-9], exactly(1)) == ([0, 1], 0)
+}
+
+test "a saving ties with one that's 0.49 of a step more, but not 0.491" {
+  step = F64(0.5).powi(30)
+  expect one_case_between([0.5, 0.5], [0.5 - 0.49 * step, 0.5 + 0.49 * step]) == ([1, 0], 0)
+  expect one_case_between([0.5, 0.5], [0.5 - 0.491 * step, 0.5 + 0.491 * step]) == ([0, 1], 0)
+}
+
 // Nothing sold on `idle` days. On the others, 40 units sold, or 41 and so on, as `busy` counts
 // them.
 fn history(idle: F64, busy: List<F64>) -> List<F64> { [idle] + List.filled(39, 0.0) + busy }

@@ -78,13 +78,25 @@ fn the_first_bad_store_is_named_and_nothing_is_allocated() {
     assert_eq!(cases, [99; 4]);
 }
 
+#[track_caller]
+fn assert_invalid_argument(stores: &[Store], case_size: u32, length: usize) {
+    let mut cases = vec![99; length];
+    let result = allocate(stores, 3, case_size, &mut cases);
+    let Err(stet::Error::Call(error)) = result else { panic!("not rejected: {result:?}") };
+    assert_eq!(error.kind, stet::ErrorKind::InvalidArgument);
+    assert_eq!(cases, vec![99; length]);
+}
+
 #[test]
-fn an_empty_case_or_an_array_of_the_wrong_length_is_rejected() {
-    for (case_size, length) in [(0, 1), (4, 0), (4, 2)] {
-        let mut cases = vec![99; length];
-        let result = allocate(&[store(0, 12)], 3, case_size, &mut cases);
-        let Err(stet::Error::Call(error)) = result else { panic!("not rejected: {result:?}") };
-        assert_eq!(error.kind, stet::ErrorKind::InvalidArgument);
-        assert_eq!(cases, vec![99; length]);
+fn an_empty_case_or_an_array_of_the_wrong_length_is_rejected_before_any_store() {
+    for only in [store(0, 12), Store { daily_sales: vec![], ..store(0, 12) }] {
+        for (case_size, length) in [(0, 1), (4, 0), (4, 2)] {
+            assert_invalid_argument(&[only.clone()], case_size, length);
+        }
     }
+}
+
+#[test]
+fn an_empty_case_is_rejected_even_with_no_stores() {
+    assert_invalid_argument(&[], 0, 0);
 }
