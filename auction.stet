@@ -1,28 +1,28 @@
 // Hands out cases one at a time, each to the store that would save the most with it. Cases that are
 // owed go out before any others.
 
-pub type Saving = F64 where it >= 0.0
+import ./tie_rule { RoundedSaving }
 
 // How many cases a store has room for, and the sales that each would save. Cases past the end of
 // the list save nothing. The best choice for each case is only the best overall because no case
 // saves more than the one before. The store is owed its first `owed` cases, as far as it has room.
-pub data Offer { room: u32, savings: List<Saving>, owed: u32 = 0 }
+pub data Offer { room: u32, savings: List<RoundedSaving>, owed: u32 = 0 }
   where every case in 1..savings.size { savings[case] <= savings[case - 1] }
 
 // What one more case would save at a store that has been given `given` of them.
-pub fn Offer.saving(self, given: Int) -> Saving { @savings.get(given) else 0.0 }
+pub fn Offer.saving(self, given: Int) -> RoundedSaving { @savings.get(given) else 0.0 }
 
 // Whether that case is owed.
 pub fn Offer.is_owed(self, given: Int) -> Bool { given < @owed }
 
-data Bid { store: Size, given: u32, is_owed: Bool, saving: Saving }
+// A store's bid for its next case.
+data Bid { store: Size, given: u32, is_owed: Bool, saving: RoundedSaving }
 
 fn bid(offers: [Offer], store: Size, given: u32) -> Bid {
   Bid { store, given, is_owed: offers[store].is_owed(given), saving: offers[store].saving(given) }
 }
 
-// A tie goes to the store that has been given less, so that the first store can't take everything
-// from others that are just as short.
+// A tie goes to the store that has been given less, as tie_rule.stet explains.
 fn outbids(a: Bid, b: Bid) -> Bool {
   if a.is_owed != b.is_owed { return a.is_owed }
   if a.saving != b.saving { return a.saving > b.saving }

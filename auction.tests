@@ -72,7 +72,7 @@ test "the auction agrees with a search of all the stores for each case" (
 
   offers = List.filled_by(rows.size, store => Offer {
     room: rows[store].0,
-    savings: savings[store][..3].map(saving => Saving(F64(saving))),
+    savings: savings[store][..3].map(saving => RoundedSaving(F64(saving))),
     owed: owed[store],
   })
 

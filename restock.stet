@@ -6,11 +6,11 @@ import ./auction
 import ./distribution { Tail, capped }
 import ./formula
 import ./shelf {
-  CaseSize, Outlook, Shelf, bid_at, cases_owed, fits, is_below_minimum, is_clearly_less,
-  is_no_worse, is_sure_to_sell, more_cases_lose_no_more, outlook_at, rounding_keeps_apart,
-  saving_at,
+  CaseSize, Outlook, Shelf, cases_owed, fits, is_below_minimum, is_no_worse,
+  more_cases_lose_no_more, outlook_at, rounded_saving_at, saving_at,
 }
 import ./store { Problem, Store, demand_of, is_allocatable, is_first_problem, is_usable, parts_of }
+import ./tie_rule { is_clearly_less, is_sure_to_sell, rounding_keeps_apart }
 
 // Sets `probabilities[n]` to the probability that demand before the next delivery is exactly n
 // units. Returns the tail at `probabilities.size`, which is all that the buffer has no room for.
@@ -262,7 +262,8 @@ export fn allocate(stores: [Store], supply: u32, case_size: CaseSize, edit cases
         every case in 0..Int(cases[from]) {
           if fits(stores[to], cases[to] + 1, case_size)
               and are_owed_alike(stores[from], case, stores[to], cases[to], case_size) {
-            bid_at(stores[from], case, case_size) >= bid_at(stores[to], cases[to], case_size)
+            rounded_saving_at(stores[from], case, case_size)
+              >= rounded_saving_at(stores[to], cases[to], case_size)
           }
         }
       }
@@ -300,8 +301,8 @@ export fn allocate(stores: [Store], supply: u32, case_size: CaseSize, edit cases
         every case in 0..Int(cases[from]) {
           if fits(stores[to], cases[to] + 1, case_size)
               and are_owed_alike(stores[from], case, stores[to], cases[to], case_size)
-              and bid_at(stores[from], case, case_size)
-                == bid_at(stores[to], cases[to], case_size) {
+              and rounded_saving_at(stores[from], case, case_size)
+                == rounded_saving_at(stores[to], cases[to], case_size) {
             case < cases[to] or (case == cases[to] and from < to)
           }
         }
@@ -316,8 +317,8 @@ export fn allocate(stores: [Store], supply: u32, case_size: CaseSize, edit cases
         every case in 0..Int(cases[from]) {
           if fits(stores[to], cases[to] + 1, case_size)
               and are_owed_alike(stores[from], case, stores[to], cases[to], case_size)
-              and is_sure_to_sell(stores[from], case, case_size)
-              and is_sure_to_sell(stores[to], cases[to], case_size) {
+              and is_sure_to_sell(saving_at(stores[from], case, case_size), case_size)
+              and is_sure_to_sell(saving_at(stores[to], cases[to], case_size), case_size) {
             case < cases[to] or (case == cases[to] and from < to)
           }
         }

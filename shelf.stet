@@ -1,9 +1,10 @@
 // What whole cases would do for one store.
 
-import ./auction { Offer, Saving }
+import ./auction { Offer }
 import ./distribution { Tails, capped }
 import ./formula { Parts }
 import ./store { Problem, Store, demand_of, is_allocatable, is_first_problem, is_usable, parts_of }
+import ./tie_rule { RoundedSaving, is_sure_to_sell, rounded }
 
 // The units in a case.
 pub type CaseSize = u32 where it >= 1
@@ -85,23 +86,13 @@ pub spec fn saving_at(store: Store, given: Int, case_size: CaseSize) -> F64 {
   formula.saved(demand, stock, stock + case_size)
 }
 
-// Whether that case is sure to sell, or falls short of it by no more than a billionth. The sum for
-// one that's exactly a billionth short can come out lower, so this allows a twentieth more.
-pub spec fn is_sure_to_sell(store: Store, given: Int, case_size: CaseSize) -> Bool {
-  saving_at(store, given, case_size) >= (1.0 - 1.05e-9) * F64(case_size)
-}
-
 // That case's saving as it's compared with others.
-pub spec fn bid_at(store: Store, given: Int, case_size: CaseSize) -> F64 {
-  claim if is_sure_to_sell(store, given, case_size) { result == F64(case_size) }
+pub spec fn rounded_saving_at(store: Store, given: Int, case_size: CaseSize) -> F64 {
+  claim if is_sure_to_sell(saving_at(store, given, case_size), case_size) {
+    result == F64(case_size)
+  }
 
   rounded(saving_at(store, given, case_size), case_size)
-}
-
-// Whether one saving is less than another by more than one part in a hundred million. No case saves
-// more than it holds, whatever its sum comes to. The prover can't follow rounding below 1e-50.
-pub spec fn is_clearly_less(saving: F64, other: F64, case_size: CaseSize) -> Bool {
-  saving * 1.00000001 + 1e-50 < min(other, F64(case_size))
 }
 
 pub spec fn outlook_at(store: Store, cases: Int, case_size: CaseSize) -> Outlook {
@@ -208,39 +199,6 @@ fn Shelf.saving(self, given: u32) -> F64 {
   @tails.saved_between(@level(given), @level(given + 1))
 }
 
-// A saving to about nine digits, so that the last digits of a sum don't decide who gets a case.
-// They still do for a saving that's at an edge between two results, and round numbers land on round
-// edges. So both numbers below were picked to keep clear of the savings that shelf.tests lists.
-fn rounded(saving: F64, case_size: CaseSize) -> F64 {
-  // Rounding alone would split the sure cases of a size that's at an edge.
-  if saving >= (1.0 - 1.0753e-9) * F64(case_size) { return F64(case_size) }
-
-  // This rounds up from 0.490208 of a step, and not from a half.
-  raised = saving + 0.009792 * step_at(saving)
-
-  // This is Veltkamp's split: a factor of 2^23 + 1 leaves the nearest number with 53 - 23 = 30
-  // significant bits. Unlike a mask on the bits, it keeps the smallest floats apart, and above 0.
-  scaled = raised * 8_388_609.0
-  scaled - (scaled - raised)
-}
-
-// The gap between the numbers of 30 significant bits that are just below a saving.
-fn step_at(saving: F64) -> F64 {
-  claim if 0.0 <= saving <= 1e10 { 0.0 <= result <= saving * 2e-9 + 1e-52 }
-
-  // Floats that are 2^23 times as large have that gap, and a factor of 1 - 2^-53 gives the next one
-  // down. The prover can't follow `nextafter`.
-  scaled = saving * 8_388_608.0
-  scaled - scaled * 0.9999999999999999
-}
-
-// Rounding never makes a tie of savings that clearly differ, or swaps them.
-pub proof fn rounding_keeps_apart(less: F64, more: F64, case_size: CaseSize) {
-  claim if less >= 0.0 and is_clearly_less(less, more, case_size) {
-    rounded(less, case_size) < rounded(more, case_size)
-  }
-}
-
 pub fn Shelf.offer(self) -> Offer {
   claim result.room == @room
   claim every given: Size {
@@ -249,15 +207,17 @@ pub fn Shelf.offer(self) -> Offer {
 
   // Every case that fits is offered at its rounded saving, however many there are and however
   // small.
-  claim every given in 0..Int(@room) { result.saving(given) == bid_at(@store, given, @case_size) }
+  claim every given in 0..Int(@room) {
+    result.saving(given) == rounded_saving_at(@store, given, @case_size)
+  }
 
-  var savings = List<Saving>()
+  var savings = List<RoundedSaving>()
   for given in 0..@room {
     invariant savings.size == given
 
     // Each case before this one is in the list, at the formula's saving, rounded.
     invariant every earlier in 0..savings.size {
-      savings[earlier] == bid_at(@store, earlier, @case_size)
+      savings[earlier] == rounded_saving_at(@store, earlier, @case_size)
     }
 
     saving = @saving(given)

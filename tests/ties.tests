@@ -1,5 +1,5 @@
-// Which savings tie, and how stores that tie share the supply. The rounding has tests of its own,
-// beside its code.
+// Which savings tie, and how stores that tie share the supply. tie_rule.tests has the
+// rounding itself.
 
 import random
 import ../model
