@@ -5,21 +5,27 @@ import ./tie_rule { RoundedSaving }
 
 // How many cases a store has room for, and the sales that each would save. Cases past the end of
 // the list save nothing. The best choice for each case is only the best overall because no case
-// saves more than the one before. The store is owed its first `owed` cases, as far as it has room.
-pub data Offer { room: u32, savings: List<RoundedSaving>, owed: u32 = 0 }
+// saves more than the one before. It would take `cases_to_minimum` to reach the store's display
+// minimum, and only those of them that it has room for are owed.
+pub data Offer { room: u32, savings: List<RoundedSaving>, cases_to_minimum: u32 = 0 }
   where every case in 1..savings.size { savings[case] <= savings[case - 1] }
 
 // What one more case would save at a store that has been given `given` of them.
 pub fn Offer.saving(self, given: Int) -> RoundedSaving { @savings.get(given) else 0.0 }
 
-// Whether that case is owed.
-pub fn Offer.is_owed(self, given: Int) -> Bool { given < @owed }
+// Whether that store is still below its minimum. If so, and its next case fits, that case is owed.
+pub fn Offer.is_below_minimum(self, given: Int) -> Bool { given < @cases_to_minimum }
 
-// A store's bid for its next case.
+// A store's bid for its next case. Only a store that has room for one bids.
 data Bid { store: Size, given: u32, is_owed: Bool, saving: RoundedSaving }
 
 fn bid(offers: [Offer], store: Size, given: u32) -> Bid {
-  Bid { store, given, is_owed: offers[store].is_owed(given), saving: offers[store].saving(given) }
+  Bid {
+    store,
+    given,
+    is_owed: offers[store].is_below_minimum(given),
+    saving: offers[store].saving(given),
+  }
 }
 
 // A tie goes to the store that has been given less, as tie_rule.stet explains.
@@ -43,8 +49,8 @@ pub fn divide(offers: [Offer], supply: u32, edit cases: [u32]) -> u32 {
   // While a store with room is still owed a case, only owed cases have been given.
   claim every from in 0..offers.size {
     every to in 0..offers.size {
-      if cases[to] < offers[to].room and offers[to].is_owed(cases[to]) {
-        cases[from] <= offers[from].owed
+      if cases[to] < offers[to].room and offers[to].is_below_minimum(cases[to]) {
+        cases[from] <= offers[from].cases_to_minimum
       }
     }
   }
@@ -54,7 +60,7 @@ pub fn divide(offers: [Offer], supply: u32, edit cases: [u32]) -> u32 {
     every to in 0..offers.size {
       every case in 0..Int(cases[from]) {
         if cases[to] < offers[to].room
-            and offers[from].is_owed(case) == offers[to].is_owed(cases[to]) {
+            and offers[from].is_below_minimum(case) == offers[to].is_below_minimum(cases[to]) {
           offers[from].saving(case) >= offers[to].saving(cases[to])
         }
       }
@@ -66,7 +72,7 @@ pub fn divide(offers: [Offer], supply: u32, edit cases: [u32]) -> u32 {
     every to in 0..offers.size {
       every case in 0..Int(cases[from]) {
         if cases[to] < offers[to].room
-            and offers[from].is_owed(case) == offers[to].is_owed(cases[to])
+            and offers[from].is_below_minimum(case) == offers[to].is_below_minimum(cases[to])
             and offers[from].saving(case) == offers[to].saving(cases[to]) {
           case < cases[to] or (case == cases[to] and from < to)
         }
@@ -141,6 +147,6 @@ spec fn bids_from(bids: [Bid], store: Int) -> Int { bids.count(entry => entry.st
 spec fn is_current(entry: Bid, offers: [Offer], cases: [u32]) -> Bool {
   entry.store < offers.size == cases.size
     and entry.given == cases[entry.store] < offers[entry.store].room
-    and entry.is_owed == offers[entry.store].is_owed(entry.given)
+    and entry.is_owed == offers[entry.store].is_below_minimum(entry.given)
     and entry.saving == offers[entry.store].saving(entry.given)
 }

@@ -29,8 +29,8 @@ test "stores that tie take turns, in order" {
 test "owed cases go out first, in order of what they save" {
   offers = [
     Offer { room: 3, savings: [9.0, 8.0, 7.0] },
-    Offer { room: 3, savings: [], owed: 1 },
-    Offer { room: 3, savings: [2.0, 1.0, 1.0], owed: 2 },
+    Offer { room: 3, savings: [], cases_to_minimum: 1 },
+    Offer { room: 3, savings: [2.0, 1.0, 1.0], cases_to_minimum: 2 },
   ]
 
   expect divided(offers, 2) == ([0, 0, 2], 0)
@@ -39,8 +39,8 @@ test "owed cases go out first, in order of what they save" {
   expect divided(offers, 7) == ([3, 1, 3], 0)
 }
 
-test "a store that's owed more than it has room for holds up no other" {
-  offers = [Offer { room: 1, savings: [], owed: 3 }, Offer { room: 2, savings: [5.0] }]
+test "a store that has no room to reach its minimum holds up no other" {
+  offers = [Offer { room: 1, savings: [], cases_to_minimum: 3 }, Offer { room: 2, savings: [5.0] }]
   expect divided(offers, 1) == ([1, 0], 0)
   expect divided(offers, 4) == ([1, 2], 1)
 }
@@ -52,7 +52,7 @@ test "the auction agrees with a search of all the stores for each case" (
   rows: List<(Few, [Few; 3], Few)>,
   supply: Supply,
 ) {
-  owed = each(rows.map(_ => u32(0)), rows.map(row => u32(row.2)))
+  to_minimum = each(rows.map(_ => u32(0)), rows.map(row => u32(row.2)))
   savings = rows.map(row => row.1.sorted().reversed() + [0, 0])
   var expected = List.filled(rows.size, u32(0)), left = supply
   for _ in 0..supply {
@@ -61,7 +61,7 @@ test "the auction agrees with a search of all the stores for each case" (
       if expected[store] < room { open.push(store) }
     }
 
-    still_owed = open.filter(store => expected[store] < owed[store])
+    still_owed = open.filter(store => expected[store] < to_minimum[store])
     if not still_owed.is_empty() { open = still_owed }
 
     winner = open.min_by(store => (-Int(savings[store][expected[store]]), expected[store], store))
@@ -73,7 +73,7 @@ test "the auction agrees with a search of all the stores for each case" (
   offers = List.filled_by(rows.size, store => Offer {
     room: rows[store].0,
     savings: savings[store][..3].map(saving => RoundedSaving(F64(saving))),
-    owed: owed[store],
+    cases_to_minimum: to_minimum[store],
   })
 
   expect divided(offers, supply) == (expected, left)

@@ -29,7 +29,7 @@ pub type Shelf {
   // The whole cases that fit.
   pub readonly room: u32,
   // The fewest whole cases that reach the display minimum, whether or not they fit.
-  owed: u32,
+  cases_to_minimum: u32,
   // These are the parts of a `Split`. The tails are those of the servable demand.
   early_loss: F64,
   tails: Tails,
@@ -38,7 +38,7 @@ pub type Shelf {
   claim Int(@stock) + Int(@room) * Int(@case_size) < @tails.limit
   claim @stock == @store.stock and formula.are_not_negative(shelf_parts(@store, @case_size))
   claim every given: Size {
-    (given < @owed) == is_below_minimum(@store, given, @case_size)
+    (given < @cases_to_minimum) == is_below_minimum(@store, given, @case_size)
   }
   claim identical(@early_loss, shelf_parts(@store, @case_size).early_loss)
   claim identical(@tails.demand, shelf_parts(@store, @case_size).servable)
@@ -164,7 +164,7 @@ pub fn Shelf.of(store: Store, case_size: CaseSize) -> Shelf fails Problem {
     0
   }
 
-  owed = store.display_minimum.saturating_sub(store.stock).ceil_div(case_size)
+  cases_to_minimum = store.display_minimum.saturating_sub(store.stock).ceil_div(case_size)
 
   // No case can meet demand beyond a full shelf, so the overflow says all that's needed about it.
   fullest = Int(store.stock) + Int(room) * Int(case_size)
@@ -180,7 +180,7 @@ pub fn Shelf.of(store: Store, case_size: CaseSize) -> Shelf fails Problem {
     stock: store.stock,
     case_size,
     room,
-    owed,
+    cases_to_minimum,
     early_loss: split.early_loss,
     tails: split.servable.tails(),
     need_after_loss: split.need_after_loss.probabilities,
@@ -202,7 +202,7 @@ fn Shelf.saving(self, given: u32) -> F64 {
 pub fn Shelf.offer(self) -> Offer {
   claim result.room == @room
   claim every given: Size {
-    result.is_owed(given) == is_below_minimum(@store, given, @case_size)
+    result.is_below_minimum(given) == is_below_minimum(@store, given, @case_size)
   }
 
   // Every case that fits is offered at its rounded saving, however many there are and however
@@ -243,7 +243,7 @@ pub fn Shelf.offer(self) -> Offer {
   }
 
   // allow(slow-guard): one pass over the savings costs less than working them out did.
-  Offer { room: @room, savings, owed: @owed }
+  Offer { room: @room, savings, cases_to_minimum: @cases_to_minimum }
 }
 
 pub fn Shelf.outlook(self, cases: u32) -> Outlook {
