@@ -43,7 +43,7 @@ export fn demand_before_delivery(store: Store, edit probabilities: [F64]) -> Tai
     (math.sum(probabilities) + result.probability - 1.0).abs() <= 1e-9
   }
 
-  demand = store.demand(probabilities.size)
+  demand = store.checked_forecast().demand(probabilities.size)
   possible = demand.probabilities.size
   for units, chance in demand.probabilities { probabilities[units] = capped(chance) }
   probabilities[possible..].fill(0.0)
@@ -80,7 +80,7 @@ export fn expected_lost_sales(store: Store, edit lost_sales: [F64]) -> Tail fail
     every level in 1..lost_sales.size { 0.0 <= lost_sales[level] <= lost_sales[level - 1] }
   }
 
-  demand = store.demand(lost_sales.size)
+  demand = store.checked_forecast().demand(lost_sales.size)
   tails = demand.tails()
   proof formula.losses_never_rise(wanted)
   for level in 0..lost_sales.size { lost_sales[level] = tails.at(level).lost_sales }
@@ -150,7 +150,7 @@ export fn lost_sales_if_sent(store: Store, edit lost_sales: [F64]) -> Shortfall 
 
   claim if succeeds and store.arrival.size == 0 { result.early_loss == 0.0 }
 
-  split = store.split(store.stock + max(lost_sales.size, 1))
+  split = store.checked_forecast().split(store.stock + max(lost_sales.size, 1))
   tails = split.servable.tails()
   proof formula.tail_is_not_negative(wanted.servable, store.stock + size)
   prove every sent in 0..size {

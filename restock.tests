@@ -83,9 +83,9 @@ test "no room is spent on a demand larger than any that's possible" (seed: u64) 
   }
 
   limit = rng.below(2 * all.size)
-  demand = store_of(padded).demand(limit)
+  demand = store_of(padded).checked_forecast().demand(limit)
   expect demand.probabilities.size == min(limit, largest + 1)
-  expect demand == store_of(forecast).demand(limit)
+  expect demand == store_of(forecast).checked_forecast().demand(limit)
 }
 
 test "an arrival changes no answer of the calls that send nothing" (

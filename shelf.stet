@@ -158,6 +158,7 @@ pub fn Shelf.of(store: Store, case_size: CaseSize) -> Shelf fails Problem {
   claim if succeeds { result.room == 0 or fits(store, result.room, case_size) }
   claim if succeeds { not fits(store, result.room + 1, case_size) }
 
+  forecast = store.checked_forecast_to_allocate()
   room = if store.stock < store.shelf_limit {
     (store.shelf_limit - store.stock) / case_size
   } else {
@@ -168,12 +169,7 @@ pub fn Shelf.of(store: Store, case_size: CaseSize) -> Shelf fails Problem {
 
   // No case can meet demand beyond a full shelf, so the overflow says all that's needed about it.
   fullest = Int(store.stock) + Int(room) * Int(case_size)
-  split = store.split(fullest + 1)
-
-  // This comes after the checks that `split` makes, since it's a store's last problem.
-  if 0 < store.shelf_limit < store.display_minimum {
-    fail Problem.bad_display_minimum(store.display_minimum, store.shelf_limit)
-  }
+  split = forecast.split(fullest + 1)
 
   Shelf {
     store: proof_only(store),

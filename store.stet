@@ -145,35 +145,87 @@ spec fn is_first_bad_weight(weights: [F64], at: Size) -> Bool {
   at < weights.size and not is_weight(weights[at]) and are_weights(weights[..at])
 }
 
-// A store's delivery and arrival probabilities, once they're checked. None is negative.
-data Waits { delivery: List<F64>, arrival: List<F64> }
+// A store that has passed its checks, in the form that the convolutions take.
+pub type Forecast {
+  pub readonly store: ProofOnly<Store>,
+  pub readonly stock: u32,
+  days: List<Day>,
+  // These probabilities are scaled to add up to 1.
+  delivery: List<F64>,
+  // These aren't yet, since only a split uses them.
+  arrival: List<F64>,
+}
+  claim @days.size > 0 and @stock == @store.stock
+  claim identical(
+    @days.map(day => day.probabilities),
+    @store.daily_sales.map(weights => formula.shares(weights)),
+  )
+  claim identical(@delivery, formula.shares(counted(@store.delivery)))
+  claim identical(@arrival, counted(@store.arrival))
 
-fn Store.validate(self) -> Waits fails Problem {
+// Makes the checks that every call makes, in order, and prepares the store's lists.
+pub fn Store.checked_forecast(self) -> Forecast fails Problem {
   claim succeeds == is_usable(self)
   claim if fails problem { is_first_problem(self, problem) }
-  claim if succeeds {
-    identical(result.delivery, counted(@delivery)) and identical(result.arrival, counted(@arrival))
+  claim if succeeds { identical(result.store, self) }
+
+  check_histograms(@daily_sales)
+  delivery = checked_and_cleaned(@delivery, :delivery)
+  arrival = if @arrival.is_empty() { List<F64>() } else { checked_and_cleaned(@arrival, :arrival) }
+  Forecast {
+    store: proof_only(self),
+    stock: @stock,
+    days: @daily_sales.map(weights => Day.of_weights(weights)),
+    delivery: Distribution.of_weights(delivery).probabilities,
+    arrival,
+  }
+}
+
+// An allocation makes those checks, and then checks the display minimum.
+pub fn Store.checked_forecast_to_allocate(self) -> Forecast fails Problem {
+  claim succeeds == is_allocatable(self)
+  claim if fails problem { is_first_problem(self, problem) }
+  claim if succeeds { identical(result.store, self) }
+
+  forecast = @checked_forecast()
+  if 0 < @shelf_limit < @display_minimum {
+    fail :bad_display_minimum(@display_minimum, @shelf_limit)
   }
 
-  if @daily_sales.is_empty() { fail :no_histograms }
+  forecast
+}
 
-  for day, weights in @daily_sales {
+fn check_histograms(days: [List<F64>]) fails Problem {
+  if days.is_empty() { fail :no_histograms }
+
+  for day, weights in days {
     if find_bad_weight(weights) is some(units) { fail :bad_weight(day, units) }
     if not 0.0 < weights.sum() < F64.infinity() { fail :bad_histogram_total(day) }
   }
+}
 
-  delivery = without_remainders(@delivery)
-  if find_bad_weight(delivery) is some(days) { fail :bad_delivery_probability(days) }
+// Which of a store's two lists of waits is being checked.
+type WaitList = delivery | arrival
 
-  // Scaling up a list that was cut short would hide the latest deliveries, which lose the most.
-  if find_bad_total(delivery) is some(sum) { fail :bad_delivery_total(sum) }
+// Checks delivery or arrival probabilities, and returns them with none below 0.
+fn checked_and_cleaned(given: [F64], list: WaitList) -> List<F64> fails Problem {
+  waits = without_remainders(given)
+  if find_bad_weight(waits) is some(days) {
+    fail match list {
+      :delivery => Problem.bad_delivery_probability(days)
+      :arrival => Problem.bad_arrival_probability(days)
+    }
+  }
 
-  if @arrival.is_empty() { return Waits { delivery, arrival: [] } }
+  // Scaling up a list that was cut short would hide the longest waits, which lose the most.
+  if find_bad_total(waits) is some(sum) {
+    fail match list {
+      :delivery => Problem.bad_delivery_total(sum)
+      :arrival => Problem.bad_arrival_total(sum)
+    }
+  }
 
-  arrival = without_remainders(@arrival)
-  if find_bad_weight(arrival) is some(days) { fail :bad_arrival_probability(days) }
-  if find_bad_total(arrival) is some(sum) { fail :bad_arrival_total(sum) }
-  Waits { delivery, arrival }
+  waits
 }
 
 // A probability that's worked out as what's left, such as 1.0 - 0.8 - 0.2, can round to below 0.
@@ -202,7 +254,7 @@ fn find_bad_weight(weights: [F64]) -> Size? {
   weights.find_where(weight => not 0.0 <= weight < F64.infinity())
 }
 
-// What `Store.demand` has to work out.
+// What `Forecast.demand` has to work out.
 pub spec fn demand_of(store: Store, limit: Int) -> Demand {
   claim if is_usable(store) { formula.has_no_negatives(result) }
 
@@ -220,19 +272,13 @@ pub spec fn demand_of(store: Store, limit: Int) -> Demand {
 }
 
 // The demand before the next delivery, in a buffer with room for the demands below `limit`.
-pub fn Store.demand(self, limit: Size) -> Distribution fails Problem {
-  claim succeeds == is_usable(self)
-  claim if fails problem { is_first_problem(self, problem) }
-  claim if succeeds {
-    result.limit == limit and identical(result.demand(), demand_of(self, limit))
-  }
+pub fn Forecast.demand(self, limit: Size) -> Distribution {
+  claim result.limit == limit and identical(result.demand(), demand_of(@store, limit))
 
-  waits = @validate()
-  days = @daily_sales.map(weights => Day.of_weights(weights))
-  Distribution.before_delivery(days, Distribution.of_weights(waits.delivery).probabilities, limit)
+  Distribution.before_delivery(@days, @delivery, limit)
 }
 
-// What `Store.split` has to work out.
+// What `Forecast.split` has to work out.
 pub spec fn parts_of(store: Store, limit: Int) -> Parts {
   claim if is_usable(store) { formula.are_not_negative(result) }
 
@@ -260,23 +306,16 @@ pub spec fn parts_of(store: Store, limit: Int) -> Parts {
 }
 
 // The demand before the next delivery, split at the arrival of the cases.
-pub fn Store.split(self, limit: Size) -> Split fails Problem {
+pub fn Forecast.split(self, limit: Size) -> Split {
   require @stock < limit
 
-  claim succeeds == is_usable(self)
-  claim if fails problem { is_first_problem(self, problem) }
-  claim if succeeds {
-    result.servable.limit == limit and identical(result.parts(), parts_of(self, limit))
-  }
+  claim result.servable.limit == limit and identical(result.parts(), parts_of(@store, limit))
 
-  waits = @validate()
-  days = @daily_sales.map(weights => Day.of_weights(weights))
-  delivery = Distribution.of_weights(waits.delivery).probabilities
-  arrival = Distribution.of_weights(waits.arrival)
-  if arrival.probabilities.size > 1 { return Split.of(days, delivery, arrival, @stock, limit) }
+  arrival = Distribution.of_weights(@arrival)
+  if arrival.probabilities.size > 1 { return Split.of(@days, @delivery, arrival, @stock, limit) }
 
   // The list is empty, or says that the cases come before any sale.
-  Split.with_no_wait(Distribution.before_delivery(days, delivery, limit))
+  Split.with_no_wait(@demand(limit))
 }
 
 // The calls for one store give the same refusal, demand and losses whatever its display minimum.

@@ -7,18 +7,18 @@ fn store_with(daily_sales: List<List<F64>>, delivery: List<F64>) -> Store {
 }
 
 fn refusal(store: Store) -> Problem? {
-  _ = store.demand(4) catch problem { return problem }
+  _ = store.checked_forecast() catch problem { return problem }
   none
 }
 
 test "a bad weight is refused, with its place" {
   bad = each(-1.0, -1e-300, nan, F64.infinity(), -F64.infinity())
-  expect store_with([[1.0], [5.0, 2.0, bad]], [1.0]).demand(4) fails :bad_weight(1, 2)
+  expect store_with([[1.0], [5.0, 2.0, bad]], [1.0]).checked_forecast() fails :bad_weight(1, 2)
 }
 
-test "so is a bad probability, but not one that's only just below 0" {
+test "a bad probability is refused, with its place, but not one that's only just below 0" {
   bad = each(-1.0, -2e-9, nan, F64.infinity(), -F64.infinity())
-  expect store_with([[1.0]], [1.0, bad]).demand(4) fails :bad_delivery_probability(1)
+  expect store_with([[1.0]], [1.0, bad]).checked_forecast() fails :bad_delivery_probability(1)
   expect refusal(store_with([[1.0]], [1.0, -1e-300])) is none
 }
 
@@ -30,15 +30,16 @@ test "of several problems, the first is reported" {
 }
 
 test "a store has to have some record of its sales" {
-  expect store_with([], [1.0]).demand(4) fails :no_histograms
-  expect store_with([[1.0], []], [1.0]).demand(4) fails :bad_histogram_total(1)
-  expect store_with([[0.0, 0.0]], [1.0]).demand(4) fails :bad_histogram_total(0)
+  expect store_with([], [1.0]).checked_forecast() fails :no_histograms
+  expect store_with([[1.0], []], [1.0]).checked_forecast() fails :bad_histogram_total(1)
+  expect store_with([[0.0, 0.0]], [1.0]).checked_forecast() fails :bad_histogram_total(0)
 }
 
 test "weights can be on any scale at which they can be added" {
   weight = each(5e-324, 1.0, 8e307)
-  expect store_with([[weight, weight]], [0.0, 1.0]).demand(4).probabilities == [0.5, 0.5]
-  expect store_with([[1e308, 1e308]], [1.0]).demand(4) fails :bad_histogram_total(0)
+  expect store_with([[weight, weight]], [0.0, 1.0]).checked_forecast().demand(4).probabilities
+    == [0.5, 0.5]
+  expect store_with([[1e308, 1e308]], [1.0]).checked_forecast() fails :bad_histogram_total(0)
 }
 
 test "delivery probabilities have to add up to 1" {
@@ -50,7 +51,8 @@ test "delivery probabilities have to add up to 1" {
 
 test "rounding in the delivery probabilities is scaled away" {
   half = each(0.4999996, 0.5000004)
-  expect store_with([[0.0, 1.0]], [half, half]).demand(4).probabilities == [0.5, 0.5]
+  expect store_with([[0.0, 1.0]], [half, half]).checked_forecast().demand(4).probabilities
+    == [0.5, 0.5]
 }
 
 test "thirds that were written with six decimals are accepted" {
@@ -60,7 +62,7 @@ test "thirds that were written with six decimals are accepted" {
 
 test "sixths that were written with six decimals are accepted, and scaled" {
   store = store_with([[0.0, 1.0]], [0.0] + List.filled(6, 0.166667))
-  expect store.demand(0).overflow.lost_sales.is_near(3.5, 1e-12)
+  expect store.checked_forecast().demand(0).overflow.lost_sales.is_near(3.5, 1e-12)
 }
 
 test "each day of a possible delivery allows a millionth, and the other days don't" {
@@ -115,7 +117,7 @@ test "a bad arrival is refused, and named as the arrival" {
   expect refusal(arriving([each(nan, F64.infinity())])) == :bad_arrival_probability(0)
 }
 
-test "the arrival is checked last" {
+test "the arrival is checked after the histograms and the delivery" {
   store = arriving(each([0.5], [nan]))
   expect refusal(Store { ..store, delivery: [0.5] }) == :bad_delivery_total(0.5)
   expect refusal(Store { ..store, daily_sales: [] }) == :no_histograms
