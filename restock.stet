@@ -1,16 +1,18 @@
 // Works out each store's demand before its next delivery, and divides scarce cases among the stores
 // by the sales that each case is expected to save.
 
+part proofs/restock
+
 import math
 import ./auction
+import ./choices { Choices }
 import ./distribution { Tail, capped }
 import ./formula
 import ./shelf {
-  CaseSize, Outlook, Shelf, cases_owed, fits, is_below_minimum, is_no_worse,
-  more_cases_lose_no_more, outlook_at, rounded_saving_at, saving_at,
+  CaseSize, Outlook, Shelf, cases_owed, fits, is_no_worse, more_cases_lose_no_more, outlook_at,
 }
 import ./store { Problem, Store, demand_of, is_allocatable, is_first_problem, is_usable, parts_of }
-import ./tie_rule { is_clearly_less, is_sure_to_sell, rounding_keeps_apart }
+import ./tie_rule { is_clearly_less, rounding_keeps_apart }
 
 // Sets `probabilities[n]` to the probability that demand before the next delivery is exactly n
 // units. Returns the tail at `probabilities.size`, which is all that the buffer has no room for.
@@ -103,6 +105,9 @@ pub data Shortfall {
 // limit. Need beyond the buffer's end is counted in full.
 export fn lost_sales_if_sent(store: Store, edit lost_sales: [F64]) -> Shortfall fails Problem {
   spec size = (old lost_sales).size
+
+  // An empty buffer is worked out like one with a single item, since the formulas need a limit
+  // that's above the stock.
   spec wanted = parts_of(store, store.stock + max(size, 1))
   spec beyond = formula.tail(wanted.servable, store.stock + size)
 
@@ -150,6 +155,8 @@ export fn lost_sales_if_sent(store: Store, edit lost_sales: [F64]) -> Shortfall 
 
   claim if succeeds and store.arrival.size == 0 { result.early_loss == 0.0 }
 
+  // A split has to tell a demand that just empties the shelf from one that loses a sale. So it
+  // needs room for a demand of the whole stock, even if the buffer is empty.
   split = store.checked_forecast().split(store.stock + max(lost_sales.size, 1))
   tails = split.servable.tails()
   proof formula.tail_is_not_negative(wanted.servable, store.stock + size)
@@ -232,21 +239,6 @@ export fn allocate(stores: [Store], supply: u32, case_size: CaseSize, edit cases
     every n in 0..stores.size { not fits(stores[n], cases[n] + 1, case_size) }
   }
 
-  // **Owed cases come first.** While a store with room is below its minimum, every case has gone to
-  // a store that was below its own.
-  claim if succeeds {
-    every from in 0..stores.size {
-      every to in 0..stores.size {
-        every case in 0..Int(cases[from]) {
-          if fits(stores[to], cases[to] + 1, case_size)
-              and is_below_minimum(stores[to], cases[to], case_size) {
-            is_below_minimum(stores[from], case, case_size)
-          }
-        }
-      }
-    }
-  }
-
   // **No store goes without its display** if there's enough for all that's owed.
   claim if succeeds and stores.sum(store => cases_owed(store, case_size)) <= supply {
     every n in 0..stores.size { cases[n] >= cases_owed(stores[n], case_size) }
@@ -254,76 +246,38 @@ export fn allocate(stores: [Store], supply: u32, case_size: CaseSize, edit cases
     shortfall_adds_up(stores, cases, case_size)
   }
 
-  // **Best use.** Apart from that, no case would have saved more at a store that still has room,
-  // once the savings are rounded.
+  // **Owed cases come first.** Each choice pairs a placed case with the next at a store with room.
   claim if succeeds {
-    every from in 0..stores.size {
-      every to in 0..stores.size {
-        every case in 0..Int(cases[from]) {
-          if fits(stores[to], cases[to] + 1, case_size)
-              and are_owed_alike(stores[from], case, stores[to], cases[to], case_size) {
-            rounded_saving_at(stores[from], case, case_size)
-              >= rounded_saving_at(stores[to], cases[to], case_size)
-          }
-        }
-      }
-    }
+    Choices(stores, cases, case_size).all((placed, next) => placed.is_owed or not next.is_owed)
+  }
+
+  // **Best use.** Apart from that, no case would have saved more elsewhere, once that's rounded.
+  claim if succeeds {
+    Choices(stores, cases, case_size)
+      .all_owed_alike((placed, next) => { placed.rounded_saving >= next.rounded_saving })
   }
 
   // However they're rounded, that costs no case more than one part in a hundred million.
   claim if succeeds {
-    every from in 0..stores.size {
-      every to in 0..stores.size {
-        every case in 0..Int(cases[from]) {
-          if fits(stores[to], cases[to] + 1, case_size)
-              and are_owed_alike(stores[from], case, stores[to], cases[to], case_size) {
-            not is_clearly_less(
-              saving_at(stores[from], case, case_size),
-              saving_at(stores[to], cases[to], case_size),
-              case_size,
-            )
-          }
-        }
-      }
-    }
+    Choices(stores, cases, case_size).all_owed_alike((placed, next) => {
+      not is_clearly_less(placed.saving, next.saving, case_size)
+    })
   } by {
-    rounding_keeps_apart(
-      saving_at(stores[from], case, case_size),
-      saving_at(stores[to], cases[to], case_size),
-      case_size,
-    )
+    rounding_keeps_apart(case_size)
   }
 
   // Of cases that tie, the store that had fewer came first, and then the earlier store.
   claim if succeeds {
-    every from in 0..stores.size {
-      every to in 0..stores.size {
-        every case in 0..Int(cases[from]) {
-          if fits(stores[to], cases[to] + 1, case_size)
-              and are_owed_alike(stores[from], case, stores[to], cases[to], case_size)
-              and rounded_saving_at(stores[from], case, case_size)
-                == rounded_saving_at(stores[to], cases[to], case_size) {
-            case < cases[to] or (case == cases[to] and from < to)
-          }
-        }
-      }
-    }
+    Choices(stores, cases, case_size).all_owed_alike((placed, next) => {
+      placed.rounded_saving != next.rounded_saving or placed.has_turn_before(next)
+    })
   }
 
   // **Cases that are sure to sell are dealt out in turn,** as far as shelves and minimums allow.
   claim if succeeds {
-    every from in 0..stores.size {
-      every to in 0..stores.size {
-        every case in 0..Int(cases[from]) {
-          if fits(stores[to], cases[to] + 1, case_size)
-              and are_owed_alike(stores[from], case, stores[to], cases[to], case_size)
-              and is_sure_to_sell(saving_at(stores[from], case, case_size), case_size)
-              and is_sure_to_sell(saving_at(stores[to], cases[to], case_size), case_size) {
-            case < cases[to] or (case == cases[to] and from < to)
-          }
-        }
-      }
-    }
+    Choices(stores, cases, case_size).all_owed_alike((placed, next) => {
+      not (placed.is_sure_to_sell and next.is_sure_to_sell) or placed.has_turn_before(next)
+    })
   }
 
   // Each outlook is for its own store, with the cases that it was given.
@@ -372,26 +326,4 @@ export fn allocate(stores: [Store], supply: u32, case_size: CaseSize, edit cases
   // This is the job's own array, so it's written after all that could panic or run out of memory.
   cases.copy_from(given)
   Plan { leftover, outlooks }
-}
-
-// Whether one more case would be owed at both stores, or at neither, if each has room for it.
-spec fn are_owed_alike(a: Store, given_a: Int, b: Store, given_b: Int, case_size: Int) -> Bool {
-  is_below_minimum(a, given_a, case_size) == is_below_minimum(b, given_b, case_size)
-}
-
-// If some store has less than it's owed, and none has more, then they have less in all.
-proof fn shortfall_adds_up(stores: [Store], cases: [u32], case_size: CaseSize) {
-  require cases.size == stores.size
-
-  spec owed = stores.sum(store => cases_owed(store, case_size))
-
-  claim if every n in 0..stores.size { cases[n] <= cases_owed(stores[n], case_size) } {
-    cases.sum() <= owed and every n in 0..stores.size {
-      if cases[n] < cases_owed(stores[n], case_size) { cases.sum() < owed }
-    }
-  }
-
-  if stores.size > 0 {
-    shortfall_adds_up(stores[..stores.size - 1], cases[..cases.size - 1], case_size)
-  }
 }

@@ -78,8 +78,12 @@ pub spec fn is_clearly_less(saving: F64, other: F64, case_size: u32) -> Bool {
 }
 
 // Rounding never makes a tie of savings that clearly differ, or swaps them.
-pub proof fn rounding_keeps_apart(less: F64, more: F64, case_size: u32) {
-  claim if less >= 0.0 and is_clearly_less(less, more, case_size) {
-    rounded(less, case_size) < rounded(more, case_size)
+pub proof fn rounding_keeps_apart(case_size: u32) {
+  claim every less: F64 {
+    every more: F64 {
+      if less >= 0.0 and is_clearly_less(less, more, case_size) {
+        rounded(less, case_size) < rounded(more, case_size)
+      }
+    }
   }
 }
