@@ -1,21 +1,13 @@
-use stet_restock::{allocate, stet, BadStore, Outlook, Problem, Store};
+mod common;
 
-/// Demand is 0, 4 or 8 units, with probabilities of 1/4, 1/2 and 1/4.
-fn store(stock: u32, shelf_limit: u32) -> Store {
-    Store {
-        daily_sales: vec![vec![1.0, 0.0, 0.0, 0.0, 1.0]],
-        delivery: vec![0.0, 0.0, 1.0],
-        shelf_limit,
-        stock,
-        arrival: vec![],
-        display_minimum: 0,
-    }
-}
+use common::stores::two_lumps;
+use stet_restock::{allocate, stet, BadStore, Outlook, Problem, Store};
 
 #[test]
 fn the_emptier_store_comes_first() {
     let mut cases = [99; 2];
-    let plan = allocate(&[store(4, 12), store(0, 12)], 1, 4, &mut cases).unwrap();
+    let plan =
+        allocate(&[Store { stock: 4, ..two_lumps() }, two_lumps()], 1, 4, &mut cases).unwrap();
     assert_eq!((cases, plan.leftover), ([0, 1], 0));
     assert_eq!(
         plan.outlooks[1],
@@ -31,7 +23,8 @@ fn the_emptier_store_comes_first() {
 #[test]
 fn a_store_below_its_display_minimum_comes_first_as_far_as_its_shelf_allows() {
     // The second store can't run out, and has room for one of the two cases that would reach 14.
-    let stores = [store(0, 12), Store { display_minimum: 14, ..store(8, 14) }];
+    let stores =
+        [two_lumps(), Store { stock: 8, shelf_limit: 14, display_minimum: 14, ..two_lumps() }];
     for (supply, expected) in [(1, [0, 1]), (2, [1, 1])] {
         let mut cases = [99; 2];
         let plan = allocate(&stores, supply, 4, &mut cases).unwrap();
@@ -42,7 +35,7 @@ fn a_store_below_its_display_minimum_comes_first_as_far_as_its_shelf_allows() {
 #[test]
 fn a_minimum_above_the_shelf_limit_is_named_and_nothing_is_allocated() {
     let mut cases = [99; 2];
-    let stores = [store(0, 12), Store { display_minimum: u32::MAX, ..store(0, 40) }];
+    let stores = [two_lumps(), Store { shelf_limit: 40, display_minimum: u32::MAX, ..two_lumps() }];
     let error = allocate(&stores, 10, 4, &mut cases).unwrap_err();
     assert_eq!(
         error.to_string(),
@@ -55,7 +48,11 @@ fn a_minimum_above_the_shelf_limit_is_named_and_nothing_is_allocated() {
 fn the_largest_numbers_do_not_overflow() {
     let most = u32::MAX;
     let mut cases = [99; 3];
-    let stores = [store(0, most), store(1, most), store(most, 0)];
+    let stores = [(0, most), (1, most), (most, 0)].map(|(stock, shelf_limit)| Store {
+        stock,
+        shelf_limit,
+        ..two_lumps()
+    });
     let plan = allocate(&stores, most, most, &mut cases).unwrap();
     assert_eq!((cases, plan.leftover), ([1, 0, 0], most - 1));
 }
@@ -64,10 +61,10 @@ fn the_largest_numbers_do_not_overflow() {
 fn the_first_bad_store_is_named_and_nothing_is_allocated() {
     let mut cases = [99; 4];
     let stores = [
-        store(0, 12),
-        Store { delivery: vec![0.5, 0.25], ..store(0, 12) },
-        Store { daily_sales: vec![], ..store(0, 12) },
-        store(0, 12),
+        two_lumps(),
+        Store { delivery: vec![0.5, 0.25], ..two_lumps() },
+        Store { daily_sales: vec![], ..two_lumps() },
+        two_lumps(),
     ];
     let error = allocate(&stores, 3, 4, &mut cases).unwrap_err();
     assert_eq!(error.to_string(), "store 1: delivery adds up to 0.75, and not to 1");
@@ -89,7 +86,7 @@ fn assert_invalid_argument(stores: &[Store], case_size: u32, length: usize) {
 
 #[test]
 fn an_empty_case_or_an_array_of_the_wrong_length_is_rejected_before_any_store() {
-    for only in [store(0, 12), Store { daily_sales: vec![], ..store(0, 12) }] {
+    for only in [two_lumps(), Store { daily_sales: vec![], ..two_lumps() }] {
         for (case_size, length) in [(0, 1), (4, 0), (4, 2)] {
             assert_invalid_argument(&[only.clone()], case_size, length);
         }

@@ -1,18 +1,9 @@
+mod common;
+
+use common::stores::lumpy;
 use stet_restock::{
     demand_before_delivery, expected_lost_sales, lost_sales_if_sent, stet, Problem, Store, Tail,
 };
-
-/// Sells 4 units on one day in four, and has one or two days to wait.
-fn lumpy() -> Store {
-    Store {
-        daily_sales: vec![vec![3.0, 0.0, 0.0, 0.0, 1.0]],
-        delivery: vec![0.0, 0.5, 0.5],
-        shelf_limit: 12,
-        stock: 0,
-        arrival: vec![],
-        display_minimum: 0,
-    }
-}
 
 #[test]
 fn probability_beyond_the_buffer_is_reported() {

@@ -1,70 +1,14 @@
 //! Inputs of a whole chain's size and beyond. Pass --nocapture to see how long they take.
+mod common;
+
+use common::model::{chance_of_at_least, lost_sales, plain_demand, plain_outlook, sold_of};
+use common::stores::{chain, fast_sellers, on_the_road, selling};
 use std::time::Instant;
 use stet_restock::{
     allocate, demand_before_delivery, expected_lost_sales, lost_sales_if_sent, stet, Store,
 };
 
 const CASE_SIZE: u32 = 6;
-
-/// Stores with a week of lumpy histograms, whose deliveries take from 2 to 28 days.
-fn chain(stores: usize, bins: u32, shelf_limit: u32) -> Vec<Store> {
-    let mut state = 1u64;
-    let mut below = |n: u32| {
-        state = state.wrapping_mul(6364136223846793005).wrapping_add(1442695040888963407);
-        (state >> 33) as u32 % n
-    };
-    (0..stores)
-        .map(|_| {
-            let mut daily_sales = vec![vec![0.0; bins as usize]; 7];
-            for histogram in &mut daily_sales {
-                for _ in 0..52 {
-                    histogram[if below(4) == 0 { below(bins) as usize } else { 0 }] += 1.0;
-                }
-            }
-            let mut delivery = vec![0.0; 29];
-            for _ in 0..8 {
-                delivery[2 + below(27) as usize] += 0.125;
-            }
-            let stock = below(20);
-            Store { daily_sales, delivery, shelf_limit, stock, arrival: vec![], display_minimum: 0 }
-        })
-        .collect()
-}
-
-/// The probability of each demand before the delivery, worked out a day at a time without the
-/// library, and with no buffer to overflow.
-fn plain_demand(store: &Store) -> Vec<f64> {
-    let (mut so_far, mut at_delivery) = (vec![1.0], vec![]);
-    for (chance, weights) in store.delivery.iter().zip(store.daily_sales.iter().cycle()) {
-        at_delivery.resize(so_far.len(), 0.0);
-        for (sum, probability) in at_delivery.iter_mut().zip(&so_far) {
-            *sum += chance * probability;
-        }
-
-        let whole: f64 = weights.iter().sum();
-        let mut by_tonight = vec![0.0; so_far.len() + weights.len() - 1];
-        for (sold, weight) in weights.iter().enumerate().filter(|(_, &weight)| weight > 0.0) {
-            for (sum, probability) in by_tonight[sold..].iter_mut().zip(&so_far) {
-                *sum += probability * (weight / whole);
-            }
-        }
-        so_far = by_tonight;
-    }
-    at_delivery
-}
-
-/// The expected number of units that sell, out of `extra` that are put on top of `stock`.
-fn sold_of(demand: &[f64], stock: usize, extra: usize) -> f64 {
-    demand.iter().skip(stock).enumerate().map(|(short, p)| short.min(extra) as f64 * p).sum()
-}
-
-fn lost_sales(demand: &[f64], stock: usize) -> f64 {
-    sold_of(demand, stock, usize::MAX)
-}
-
-fn chance_of_at_least(demand: &[f64], units: usize) -> f64 {
-    demand.iter().skip(units).sum()
-}
 
 #[track_caller]
 fn assert_close(actual: f64, expected: f64) {
@@ -171,15 +115,7 @@ fn years_of_days_lose_no_probability() {
     // Demand is binomial, with a mean of 1,000, so about half of it is beyond the buffer.
     let mut delivery = vec![0.0; 10_001];
     delivery[10_000] = 1.0;
-    let daily_sales = vec![vec![9.0, 1.0]];
-    let store = Store {
-        daily_sales,
-        delivery,
-        shelf_limit: 0,
-        stock: 0,
-        arrival: vec![],
-        display_minimum: 0,
-    };
+    let store = Store { shelf_limit: 0, ..selling(&[9.0, 1.0], &delivery) };
 
     let mut buffer = vec![0.0; 1_000];
     let start = Instant::now();
@@ -202,18 +138,6 @@ fn check_two_each(stores: &[Store], case_size: u32) {
     }
 }
 
-/// The chain's stores, but empty, and selling `least` more units on every day.
-fn fast_sellers(stores: usize, least: usize, shelf_limit: u32) -> Vec<Store> {
-    let mut stores = chain(stores, 7, shelf_limit);
-    for store in &mut stores {
-        store.stock = 0;
-        for histogram in &mut store.daily_sales {
-            histogram.splice(0..0, vec![0.0; least]);
-        }
-    }
-    stores
-}
-
 #[test]
 fn a_shortage_is_shared_evenly_across_a_chain() {
     check_two_each(&fast_sellers(20_000, 8, 120), CASE_SIZE);
@@ -231,57 +155,6 @@ fn sure_cases_tie_after_years_of_days() {
         store.delivery.splice(0..0, vec![0.0; 10_000]);
     }
     check_two_each(&stores, CASE_SIZE);
-}
-
-/// The same stores, with cases that take from one day to a week to arrive.
-fn on_the_road(mut stores: Vec<Store>) -> Vec<Store> {
-    for (n, store) in stores.iter_mut().enumerate() {
-        store.arrival = vec![0.125; 8];
-        store.arrival[0] = 0.0;
-        store.arrival[1 + n % 7] = 0.25;
-    }
-    stores
-}
-
-/// Follows the stock on the shelf a day at a time, for each day of arrival, without the library.
-/// Returns the expected lost sales, the early loss and the chance of a shortage.
-fn plain_outlook(store: &Store, sent: usize) -> (f64, f64, f64) {
-    let (mut lost, mut early, mut shortage) = (0.0, 0.0, 0.0);
-    for (road, &chance) in store.arrival.iter().enumerate() {
-        // The probability of each stock with no sale lost so far, and with some lost.
-        let mut shelf = vec![[0.0; 2]; store.stock as usize + 1];
-        shelf[store.stock as usize][0] = chance;
-        for (day, weights) in (0..store.delivery.len()).zip(store.daily_sales.iter().cycle()) {
-            if day == road {
-                shelf.splice(0..0, vec![[0.0; 2]; sent]);
-            }
-
-            let whole: f64 = weights.iter().sum();
-            let counted: f64 = store.delivery[day + 1..].iter().sum();
-            let mut tonight = vec![[0.0; 2]; shelf.len()];
-            let mut lost_today = 0.0;
-            for (wanted, weight) in weights.iter().enumerate().filter(|(_, &weight)| weight > 0.0) {
-                for (stock, chances) in shelf.iter().enumerate() {
-                    let [never_short, was_short] = chances.map(|p| p * (weight / whole));
-                    if wanted <= stock {
-                        tonight[stock - wanted][0] += never_short;
-                        tonight[stock - wanted][1] += was_short;
-                    } else {
-                        tonight[0][1] += never_short + was_short;
-                        lost_today += (never_short + was_short) * (wanted - stock) as f64;
-                        shortage += counted * never_short;
-                    }
-                }
-            }
-
-            lost += counted * lost_today;
-            if day < road {
-                early += counted * lost_today;
-            }
-            shelf = tonight;
-        }
-    }
-    (lost, early, shortage)
 }
 
 #[test]

@@ -1,13 +1,11 @@
 //! What a call that's stopped partway leaves in the job's array.
+mod common;
+
+use common::stores::steady;
 use std::fmt::Debug;
 use stet_restock::{
     allocate, demand_before_delivery, expected_lost_sales, lost_sales_if_sent, stet, Store,
 };
-
-/// Sells one unit a day, and has four days to wait.
-fn steady() -> Store {
-    Store::with_defaults(vec![vec![0.0, 1.0]], vec![0.0, 0.0, 0.0, 0.0, 1.0], 12, 0)
-}
 
 #[test]
 fn an_allocation_that_runs_out_of_memory_leaves_the_last_plan() {
@@ -73,7 +71,7 @@ fn any_allocation_fills_the_whole_array_or_none_of_it() {
 }
 
 #[test]
-fn so_does_each_call_for_one_store() {
+fn each_call_for_one_store_fills_the_whole_array_or_none_of_it() {
     for store in assorted() {
         for before in [1, 20, 500].map(|size| vec![7.0; size]) {
             check_all_or_nothing(&before, |array| demand_before_delivery(&store, array));

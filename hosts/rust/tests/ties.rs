@@ -1,14 +1,14 @@
 //! Stores where a case saves exactly the same, though their sums round differently.
+mod common;
+
+use common::random::Random;
+use common::stores::selling;
 use stet_restock::{allocate, Store};
 
 /// Takes each history, number of idle days, wait of up to four weeks and case size, and checks that
 /// six stores that sell out on every other day get one each of six cases.
 fn check_even_shares(histories: &[u32], case_sizes: &[u32]) {
-    let mut state = 1u64;
-    let mut below = |n: u32| {
-        state = state.wrapping_mul(6364136223846793005).wrapping_add(1442695040888963407);
-        (state >> 33) as u32 % n
-    };
+    let mut random = Random::new();
 
     let mut uneven = vec![];
     for (days, idle) in histories.iter().flat_map(|&days| (1..days).map(move |idle| (days, idle))) {
@@ -18,9 +18,9 @@ fn check_even_shares(histories: &[u32], case_sizes: &[u32]) {
                 let mut history = vec![0.0; shelf_limit as usize + 5];
                 history[0] = idle as f64;
                 for _ in idle..days {
-                    history[(shelf_limit + below(5)) as usize] += 1.0;
+                    history[(shelf_limit + random.below(5)) as usize] += 1.0;
                 }
-                Store::with_defaults(vec![history], vec![1.0], shelf_limit, 0)
+                Store { shelf_limit, ..selling(&history, &[1.0]) }
             });
 
             for wait in 1..=28 {
@@ -44,6 +44,6 @@ fn common_histories_share_evenly() {
 }
 
 #[test]
-fn so_do_any_history_of_up_to_100_days_and_a_whole_year() {
+fn histories_of_up_to_100_days_and_of_a_whole_year_share_evenly() {
     check_even_shares(&(2..=100).chain([365]).collect::<Vec<_>>(), &[4, 6, 10]);
 }
