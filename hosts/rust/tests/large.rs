@@ -5,7 +5,7 @@ use common::model::{chance_of_at_least, lost_sales, plain_demand, plain_outlook,
 use common::stores::{chain, fast_sellers, on_the_road, selling};
 use std::time::Instant;
 use stet_restock::{
-    allocate, demand_before_delivery, expected_lost_sales, lost_sales_if_sent, stet, Store,
+    allocate, demand_before_delivery, expected_lost_sales, lost_sales_if_sent, stet, Outlook, Store,
 };
 
 const CASE_SIZE: u32 = 6;
@@ -13,6 +13,47 @@ const CASE_SIZE: u32 = 6;
 #[track_caller]
 fn assert_close(actual: f64, expected: f64) {
     assert!((actual - expected).abs() <= 1e-12 * expected, "{actual:e} isn't {expected:e}");
+}
+
+/// What a store's last case saves, if it was given any, and what one more would.
+struct Margin {
+    last: Option<f64>,
+    next: f64,
+}
+
+/// Checks the lost sales of a store with no arrival list, which was sent this many units. Its
+/// margin is the model's.
+fn check_with_no_wait(store: &Store, outlook: &Outlook, sent: usize) -> Margin {
+    let (level, step) = (store.stock as usize + sent, CASE_SIZE as usize);
+    let demand = plain_demand(store);
+    assert_close(outlook.lost_sales_before, lost_sales(&demand, store.stock as usize));
+    assert_close(outlook.lost_sales_after, lost_sales(&demand, level));
+    assert_close(outlook.shortage_probability, chance_of_at_least(&demand, level + 1));
+
+    let mut lost = vec![0.0; level + step + 1];
+    expected_lost_sales(store, &mut lost).unwrap();
+    assert_close(lost[level], lost_sales(&demand, level));
+
+    let saving = |stock| sold_of(&demand, stock, step);
+    Margin { last: (sent > 0).then(|| saving(level - step)), next: saving(level) }
+}
+
+/// Checks the lost sales of a store whose cases are on the road. Its margin comes from
+/// `lost_sales_if_sent`, which is checked too.
+fn check_on_the_road(store: &Store, outlook: &Outlook, sent: usize) -> Margin {
+    let step = CASE_SIZE as usize;
+    let (after, early, shortage) = plain_outlook(store, sent);
+    assert_close(outlook.lost_sales_before, lost_sales(&plain_demand(store), store.stock as usize));
+    assert_close(outlook.lost_sales_after, after);
+    assert_close(outlook.early_loss, early);
+    assert_close(outlook.shortage_probability, shortage);
+
+    let mut lost = vec![0.0; sent + step + 1];
+    assert_close(lost_sales_if_sent(store, &mut lost).unwrap().early_loss, early);
+    assert_close(lost[sent], after);
+
+    let saving = |earlier: usize| lost[earlier] - lost[earlier + step];
+    Margin { last: (sent > 0).then(|| saving(sent - step)), next: saving(sent) }
 }
 
 /// Allocates a supply that's too small to fill the shelves, and checks the rules on the answer.
@@ -26,24 +67,26 @@ fn check_allocation(stores: &[Store], supply: u32) {
     // Cases are ranked by whether they're owed, and then by what they save.
     let (mut worst_given, mut best_refused) = ((true, f64::INFINITY), (false, 0.0));
     for ((store, &cases), outlook) in stores.iter().zip(&cases).zip(&plan.outlooks) {
-        let (level, step) = ((store.stock + cases * CASE_SIZE) as usize, CASE_SIZE as usize);
+        let (sent, step) = ((cases * CASE_SIZE) as usize, CASE_SIZE as usize);
+        let level = store.stock as usize + sent;
         assert!(level <= store.shelf_limit as usize);
 
-        let demand = plain_demand(store);
-        assert_close(outlook.lost_sales_before, lost_sales(&demand, store.stock as usize));
-        assert_close(outlook.lost_sales_after, lost_sales(&demand, level));
-        assert_close(outlook.shortage_probability, chance_of_at_least(&demand, level + 1));
+        let margin = if store.arrival.is_empty() {
+            check_with_no_wait(store, outlook, sent)
+        } else {
+            check_on_the_road(store, outlook, sent)
+        };
 
-        let mut lost = vec![0.0; level + step + 1];
-        expected_lost_sales(store, &mut lost).unwrap();
-        assert_close(lost[level], lost_sales(&demand, level));
-
-        let rank = |stock| (stock < store.display_minimum as usize, sold_of(&demand, stock, step));
-        if cases > 0 && rank(level - step) < worst_given {
-            worst_given = rank(level - step);
+        let rank = |stock, saving| (stock < store.display_minimum as usize, saving);
+        if let Some(given) = margin.last.map(|saving| rank(level - step, saving)) {
+            if given < worst_given {
+                worst_given = given;
+            }
         }
-        if level + step <= store.shelf_limit as usize && rank(level) > best_refused {
-            best_refused = rank(level);
+
+        let refused = rank(level, margin.next);
+        if level + step <= store.shelf_limit as usize && refused > best_refused {
+            best_refused = refused;
         }
     }
     // Savings that tie are less than two billionths apart.
@@ -66,6 +109,11 @@ fn a_large_chain_with_display_minimums() {
     // These are owed about 100,000 cases, so only the second supply covers them.
     check_allocation(&stores, 50_000);
     check_allocation(&stores, 150_000);
+}
+
+#[test]
+fn a_large_chain_with_cases_on_the_road() {
+    check_allocation(&on_the_road(chain(20_000, 25, 120)), 100_000);
 }
 
 #[test]
@@ -155,37 +203,6 @@ fn sure_cases_tie_after_years_of_days() {
         store.delivery.splice(0..0, vec![0.0; 10_000]);
     }
     check_two_each(&stores, CASE_SIZE);
-}
-
-#[test]
-fn a_large_chain_with_cases_on_the_road() {
-    let stores = on_the_road(chain(20_000, 25, 120));
-    let mut cases = vec![0; stores.len()];
-    let start = Instant::now();
-    let plan = allocate(&stores, 100_000, CASE_SIZE, &mut cases).unwrap();
-    println!("100000 cases on the road to 20000 stores: {:.0?}", start.elapsed());
-    assert_eq!((cases.iter().sum::<u32>(), plan.leftover), (100_000, 0));
-
-    let (mut worst_given, mut best_refused) = (f64::INFINITY, 0.0f64);
-    for ((store, &cases), outlook) in stores.iter().zip(&cases).zip(&plan.outlooks) {
-        let (sent, step) = ((cases * CASE_SIZE) as usize, CASE_SIZE as usize);
-        let (after, early, shortage) = plain_outlook(store, sent);
-        assert_close(outlook.lost_sales_before, lost_sales(&plain_demand(store), store.stock as _));
-        assert_close(outlook.lost_sales_after, after);
-        assert_close(outlook.early_loss, early);
-        assert_close(outlook.shortage_probability, shortage);
-
-        let mut lost = vec![0.0; sent + step + 1];
-        assert_close(lost_sales_if_sent(store, &mut lost).unwrap().early_loss, early);
-        assert_close(lost[sent], after);
-        if cases > 0 {
-            worst_given = worst_given.min(lost[sent - step] - lost[sent]);
-        }
-        if store.stock as usize + sent + step <= store.shelf_limit as usize {
-            best_refused = best_refused.max(lost[sent] - lost[sent + step]);
-        }
-    }
-    assert!(worst_given >= best_refused * (1.0 - 2e-9), "{worst_given} < {best_refused}");
 }
 
 #[test]
