@@ -36,16 +36,11 @@ None.
 - A store is eligible if its shelf has room for a whole case, even one that saves nothing or can't
   come in time. Room is the shelf limit less today's stock, since that might not sell.
 - A store that's already over its shelf limit is accepted, and gets nothing.
-- A store's cases all arrive together, and are added to whatever stock is left. The histograms run on
-  from today, and don't start again at the arrival.
-- Counting stops at the next delivery. Cases that arrive with it, or after it, save nothing.
-- A store is unusable if it has no histogram, if a weight or a probability is negative, infinite or
-  NaN, if a histogram doesn't add up to a finite number above 0, or if its delivery or arrival
-  probabilities add up to further from 1 than README.md allows.
-- That total gets a billionth more than README.md's allowance, for the rounding of its sum.
-- One unusable store fails the whole allocation, even if it has no room. Its histograms are checked in
-  order, then its delivery, then its arrival, and then its display minimum.
-- A case size of 0, or an allocation array of the wrong length, is rejected as `InvalidArgument`.
+- A store's cases all arrive together, and are added to whatever stock is left. The histograms don't
+  start again at the arrival.
+- Cases that arrive with the next delivery are already too late to save anything.
+- One bad store fails the whole allocation, even if it has no room. Its histograms are checked in order,
+  then its delivery, then its arrival, and then its display minimum.
 - Rounding can leave a certain event's probability just under 1.
 - A probability that's too small for a float (below about 5e-324) comes back as 0, or as one of the
-  smallest floats. One below about 1e-308 has fewer digits. There's no other cutoff.
+  smallest floats. One below about 1e-308 has fewer digits.
