@@ -63,7 +63,8 @@ an *outlook* for each store:
   loss*.
 - `shortage_probability` is the chance that it still loses any sale, early or late.
 
-In your own job, add `stet_restock = { path = "dist/rust" }` to the dependencies.
+In your own job, add `stet_restock = { path = "dist/rust" }` to the dependencies. There's a longer
+example in hosts/rust/src/main.rs.
 
 ### Describing a store
 The supply is in cases, and a store's numbers are in single units.
